@@ -1,0 +1,66 @@
+// The lines that a controller sends. README.md describes them.
+import ./frame { Camera, Side }
+import ./motors { Limit, Motors }
+import ./vector { Vector }
+
+pub data Setup { camera: Camera, motors: Motors }
+
+pub table SetupError | reply: Str {
+  form               | "ERROR bad-setup expected size=WxH saturation=N ra=X,Y dec=X,Y limit=N"
+  size               | "ERROR bad-size each side must be from 16 to 2048"
+  saturation         | "ERROR bad-saturation it must be from 1 to 65535"
+  motors             | "ERROR bad-motors a step must be 0.0001 to 100 pixels, and the axes 20 degrees apart"
+  limit              | "ERROR bad-limit it must be from 1 to 1000000"
+}
+
+pub type Request = set_up(Setup) | bad_setup(SetupError)
+
+// Returns none if the line isn't a command.
+pub fn parse_request(line: [u8]) -> Request? {
+  words = (try line.utf8()).words().list()
+  match words {
+    ["SETUP", ..] => {
+      setup = parse_setup(words[1..]) catch error { return :bad_setup(error) }
+      :set_up(setup)
+    }
+    else => none
+  }
+}
+
+fn parse_setup(words: [Str]) -> Setup fails SetupError {
+  [size, saturation, ra, dec, limit] = words else fail SetupError.form
+  (width, height) = parse_size(value_of(size, "size=")) else fail SetupError.size
+  full = parse_saturation(value_of(saturation, "saturation=")) else fail SetupError.saturation
+  ra_step = parse_vector(value_of(ra, "ra=")) else fail SetupError.motors
+  dec_step = parse_vector(value_of(dec, "dec=")) else fail SetupError.motors
+  max_steps = parse_limit(value_of(limit, "limit=")) else fail SetupError.limit
+  Setup {
+    camera: Camera { width, height, saturation: full },
+    motors: Motors.new(ra_step, dec_step, max_steps) else fail SetupError.motors,
+  }
+}
+
+fn value_of(word: Str, key: Str) -> Text fails SetupError {
+  word.strip_prefix(key) else fail SetupError.form
+}
+
+fn parse_size(text: Str) -> (Side, Side)? {
+  (width, height) = text.cut('x')
+  (try Side.of(try width.to_int()), try Side.of(try (try height).to_int()))
+}
+
+fn parse_saturation(text: Str) -> u16? {
+  level = try u16.of(try text.to_int())
+  if level == 0 { none } else { level }
+}
+
+fn parse_vector(text: Str) -> Vector? {
+  (x, y) = text.cut(',')
+  Vector { x: try x.to_float(), y: try (try y).to_float() }
+}
+
+fn parse_limit(text: Str) -> Limit? { Limit.of(try text.to_int()) }
+
+pub fn ready_line(setup: Setup) -> Text {
+  "READY bytes={setup.camera.frame_bytes()} limit={setup.motors.limit}"
+}
