@@ -9,3 +9,28 @@ pub type Side = Int where 16 <= it <= max_side
 pub data Camera { width: Side, height: Side, saturation: u16 }
 
 pub fn Camera.frame_bytes(self) -> Size { @width * @height * bytes_per_pixel }
+
+// The pixels are in rows, from the first to the last.
+pub data Frame { width: Side, height: Side, pixels: List<u16> } where pixels.size == width * height
+
+// Reads pixels of two bytes each, with the low byte first.
+pub fn Camera.decode(self, bytes: [u8]) -> Frame {
+  require bytes.size == @frame_bytes()
+
+  pixels = List.filled_by(@width * @height, i => u16(bytes[2 * i]) | (u16(bytes[2 * i + 1]) << 8))
+  Frame { width: @width, height: @height, pixels }
+}
+
+pub fn Frame.at(self, x: Int, y: Int) -> Int {
+  require 0 <= x < @width, 0 <= y < @height
+
+  @pixels[y * @width + x]
+}
+
+test "a frame is read in rows, with the low byte first" {
+  camera = Camera { width: 20, height: 16, saturation: 9 }
+  var bytes = List.filled(camera.frame_bytes(), u8(0))
+  bytes[2 * (3 * 20 + 5)] = 0x34
+  bytes[2 * (3 * 20 + 5) + 1] = 0x12
+  expect camera.decode(bytes).at(5, 3) == 0x1234
+}

@@ -1,5 +1,5 @@
 // These tests run the real main on a simulated network and clock.
-import server/scenarios { checkpoint, send_sigterm, write_bytes }
+import server/scenarios { checkpoint, close, send_sigterm, write_bytes }
 
 const setup = "SETUP size=96x64 saturation=60000 ra=0.1,0 dec=0,0.1 limit=20\n"
 const ready = "READY bytes=12288 limit=20\n"
@@ -13,9 +13,55 @@ fn send(connection: Str, bytes: [u8]) -> Text {
   write_bytes(connection, bytes, 1s).bytes().utf8_lossy()
 }
 
-test "a refused setup can be sent again" with scenarios {
+fn blank_frame(id: Int, size: Size = 12288) -> List<u8> {
+  concat(["FRAME {id} {size}\n", List.filled(size, u8('\n'))])
+}
+
+test "frames that are sent together each get one answer, in order" with scenarios {
   with_server(() => {
+    requests = concat([
+      blank_frame(9),
+      setup,
+      blank_frame(3),
+      blank_frame(4, 100_000),
+      blank_frame(5, 0),
+      blank_frame(3),
+    ])
+    expect send("a", requests).lines() == [
+      "NUDGE 9 0 0 no-setup",
+      ready.trim(),
+      "NUDGE 3 0 0 too-few-stars",
+      "NUDGE 4 0 0 wrong-size",
+      "NUDGE 5 0 0 wrong-size",
+      "NUDGE 3 0 0 too-few-stars",
+    ]
+  })
+}
+
+test "a frame is answered once it has all arrived, wherever it's split" with scenarios {
+  with_server(() => {
+    bytes = blank_frame(1)
+    expect send("a", setup) == ready
+    for split in [3, 13, 14, 15, 5000, bytes.size - 1] {
+      expect send("a", bytes[..split]) == ""
+      expect send("a", bytes[split..]) == "NUDGE 1 0 0 too-few-stars\n"
+    }
+  })
+}
+
+test "a connection that drops in the middle of a frame leaves nothing behind" with scenarios {
+  with_server(() => {
+    expect send("a", concat([setup, blank_frame(1)[..99]])) == ready
+    close("a")
+    expect send("a", blank_frame(2)) == "NUDGE 2 0 0 no-setup\n"
+  })
+}
+
+test "a refused setup ends the old one, and can be sent again" with scenarios {
+  with_server(() => {
+    expect send("a", setup) == ready
     expect send("a", setup.replace("=20", "=0")) == "ERROR bad-limit it must be from 1 to 1000000\n"
+    expect send("a", blank_frame(1)) == "NUDGE 1 0 0 no-setup\n"
     expect send("a", setup) == ready
   })
 }

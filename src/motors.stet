@@ -11,6 +11,11 @@ const min_axis_sine = 0.342
 
 pub type Limit = Int where 1 <= it <= 1_000_000
 
+// A movement of each motor. A negative one is backward.
+pub data Steps { ra: Int, dec: Int }
+
+pub const still: Steps = Steps { ra: 0, dec: 0 }
+
 // `ra` and `dec` are how far the stars move in the image for one forward step of each motor.
 pub type Motors { ra: Vector, dec: Vector, pub readonly limit: Limit }
 

@@ -1,4 +1,5 @@
-// The lines that a controller sends. README.md describes them.
+// The lines that a controller sends and receives. README.md describes them.
+import ./answer { Answer }
 import ./frame { Camera, Side }
 import ./motors { Limit, Motors }
 import ./vector { Vector }
@@ -13,7 +14,8 @@ pub table SetupError | reply: Str {
   limit              | "ERROR bad-limit it must be from 1 to 1000000"
 }
 
-pub type Request = set_up(Setup) | bad_setup(SetupError)
+// A frame's line is followed by `size` bytes. Its `id` is the controller's own, and is only echoed.
+pub type Request = set_up(Setup) | bad_setup(SetupError) | frame(id: u64, size: u64)
 
 // Returns none if the line isn't a command.
 pub fn parse_request(line: [u8]) -> Request? {
@@ -23,6 +25,7 @@ pub fn parse_request(line: [u8]) -> Request? {
       setup = parse_setup(words[1..]) catch error { return :bad_setup(error) }
       :set_up(setup)
     }
+    ["FRAME", id, size] => :frame(try id.to_u64(), try size.to_u64())
     else => none
   }
 }
@@ -63,4 +66,8 @@ fn parse_limit(text: Str) -> Limit? { Limit.of(try text.to_int()) }
 
 pub fn ready_line(setup: Setup) -> Text {
   "READY bytes={setup.camera.frame_bytes()} limit={setup.motors.limit}"
+}
+
+pub fn answer_line(id: u64, given: Answer) -> Text {
+  "NUDGE {id} {given.steps.ra} {given.steps.dec} {given.note.word}"
 }

@@ -34,3 +34,6 @@ expect refusal("limit=20", "limit=20 gain=1") == :form
 expect refusal("ra=", "az=") == :form
 expect parse_request("") is none
 expect parse_request("setup") is none
+expect parse_request("FRAME 7 512") is some(:frame(7, 512))
+expect parse_request("FRAME 7 -512") is none
+expect parse_request("FRAME 7") is none

@@ -2,39 +2,87 @@
 import net
 import tasks
 import server/listener
-import ./protocol
+import ./answer { Answer }
+import ./frame { Camera }
+import ./protocol { Request }
 
 const max_line_size = 256
+const bad_command = "ERROR bad-command"
+
+// A connection holds a few copies of the largest frame while it measures one.
+const connection_memory = 8 * frame.max_side * frame.max_side * frame.bytes_per_pixel
 
 pub const options: listener.Options = listener.Options {
   idle_timeout: 15m,  // A controller may pause while its main camera reads out.
   read_timeout: 60s,
   shutdown_timeout: 4s,
   files_per_connection: 0,
-  limits: tasks.Limits { cpu: :per_slice(10s), memory: 1 << 20 },
+  limits: tasks.Limits { cpu: :per_slice(10s), memory: connection_memory },
 }
 
 pub fn handle_connection(edit connection: listener.Connection) {
+  var camera: Camera? = none
   loop {
     connection.mark_idle()  // A shutdown doesn't wait for a connection that is between requests.
     line = connection.read_line(max_line_size)
 
     // A bad line closes the connection, since there's no telling where the next request begins.
-    request = protocol.parse_request(line) else return connection.send("ERROR bad-command\n")
-    reply = match request {
-      :set_up(setup) => protocol.ready_line(setup)
-      :bad_setup(error) => error.reply
-    }
-
-    connection.send("{reply}\n")
+    request = protocol.parse_request(line) else return send_line(edit connection, bad_command)
+    handle_request(edit connection, edit camera, request)
   }
+}
+
+fn handle_request(edit connection: listener.Connection, edit camera: Camera?, request: Request) {
+  reply = match request {
+    :set_up(setup) => {
+      camera = setup.camera
+      protocol.ready_line(setup)
+    }
+    :bad_setup(error) => {
+      // The controller meant to replace the old setup, which may now move the telescope wrongly.
+      camera = none
+      "{error.reply}"
+    }
+    :frame(id, size) => protocol.answer_line(id, read_frame(edit connection, camera, size))
+  }
+
+  send_line(edit connection, reply)
+}
+
+// Reads all of a frame's bytes, even if they can't be used, so that the next request is found.
+fn read_frame(edit connection: listener.Connection, camera: Camera?, size: u64) -> Answer {
+  some(known) = camera else {
+    discard(edit connection, size)
+    return Answer { note: :no_setup }
+  }
+
+  if size != u64(known.frame_bytes()) {
+    discard(edit connection, size)
+    return Answer { note: :wrong_size }
+  }
+
+  _ = known.decode(connection.read_exact(known.frame_bytes()))
+  Answer { note: :too_few_stars }
+}
+
+fn discard(edit connection: listener.Connection, size: u64) {
+  var left = size
+  while left > 0 {
+    left -= u64(connection.read_some(Int(min(left, 1 << 16))).size)
+  }
+}
+
+// A correction goes stale quickly, so it isn't held back while the next frame is measured.
+fn send_line(edit connection: listener.Connection, line: Str) {
+  connection.send("{line}\n")
+  connection.flush()
 }
 
 // The listener calls this whenever a connection ends, unless handle_connection returned normally.
 pub fn send_goodbye(socket: net.Conn, reason: listener.EndReason) {
   match reason {
     :full => _ = Net.write(socket, "ERROR full\n")
-    :too_long => _ = Net.write(socket, "ERROR bad-command\n")
+    :too_long => _ = Net.write(socket, "{bad_command}\n")
     :draining | :idle | :stopped(_) | :closed | :aborted => {}
   }
 }
