@@ -1,0 +1,43 @@
+// Paints the frames that the tests use.
+import random
+import ./frame { Camera, Frame }
+import ./vector { Vector }
+
+pub const camera: Camera = Camera { width: 96, height: 64, saturation: 60000 }
+
+// The light that falls on each pixel, before the camera adds its noise.
+pub type Canvas { light: List<F64> }
+
+pub fn Canvas.new(sky_level: F64 = 1000.0) -> Canvas {
+  Canvas { light: List.filled(camera.width * camera.height, sky_level) }
+}
+
+pub fn Canvas.add_pixel(edit self, x: Int, y: Int, light: F64) {
+  if 0 <= x < camera.width and 0 <= y < camera.height { @light[y * camera.width + x] += light }
+}
+
+// A Gaussian spot, whose standard deviation is `blur`.
+pub fn Canvas.add_star(edit self, center: Vector, peak: F64 = 3000.0, blur: F64 = 1.3) {
+  column = center.x.to_int() else panic("the star is nowhere")
+  row = center.y.to_int() else panic("the star is nowhere")
+  reach = (5.0 * blur + 2.0).to_int() else panic("the star has no size")
+  for y in row - reach..=row + reach {
+    for x in column - reach..=column + reach {
+      away = center.distance_to(Vector(F64(x), F64(y))) / blur
+      @add_pixel(x, y, peak * (-away * away / 2.0).exp())
+    }
+  }
+}
+
+// Light that grows by `slope` with each pixel, as it does toward the moon.
+pub fn Canvas.add_glow(edit self, slope: Vector) {
+  for y in 0..camera.height {
+    for x in 0..camera.width { @add_pixel(x, y, slope.x * F64(x) + slope.y * F64(y)) }
+  }
+}
+
+pub fn Canvas.expose(self, seed: Int = 1, noise: F64 = 10.0) -> Frame {
+  var rng = random.new(seed)
+  pixels = @light.map(light => u16((light + noise * rng.normal()).round().to_int_clamped(0, 65535)))
+  Frame { width: camera.width, height: camera.height, pixels }
+}

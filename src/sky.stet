@@ -1,0 +1,78 @@
+// The background of a frame. It's measured in tiles, since moonlight and cloud make it uneven.
+import ./averages { median }
+import ./frame { Frame }
+
+// A tile is much larger than a star, so most of its pixels are sky.
+const tile_side = 32
+
+// The median gap between two samples of Gaussian noise, in standard deviations.
+const median_gap = 0.954
+
+type Tile { level: F64, noise: F64 }
+
+// How one side of the frame is cut into tiles. It takes two to show a slope.
+type Axis { pixels: Int, tiles: Int }
+
+fn Axis.new(pixels: Int) -> Axis { Axis { pixels, tiles: max(2, pixels / tile_side) } }
+
+fn Axis.start_of(self, tile: Int) -> Int { tile * @pixels / @tiles }
+
+// The first of the two tiles that are nearest to a pixel, and how far the pixel is from its center
+// toward the other's. At the frame's edges that's below 0 or above 1, so that a slope carries on.
+fn Axis.locate(self, pixel: Int) -> (Int, F64) {
+  place = (F64(pixel) + 0.5) * F64(@tiles) / F64(@pixels) - 0.5
+  tile = place.to_int_clamped(0, @tiles - 2)
+  (tile, place - F64(tile))
+}
+
+pub type Sky { across: Axis, down: Axis, tiles: List<Tile> }
+
+pub fn Sky.new(image: Frame) -> Sky {
+  across = Axis(image.width)
+  down = Axis(image.height)
+  least_noise = F64(count_size(image))
+  var tiles = List<Tile>()
+  for row in 0..down.tiles {
+    for column in 0..across.tiles {
+      // The noise comes from the gaps between neighbors, which a slope hardly changes.
+      var levels = List<Int>(), gaps = List<Int>()
+      left = across.start_of(column)
+      for y in down.start_of(row)..down.start_of(row + 1) {
+        for x in left..across.start_of(column + 1) {
+          levels.push(image.at(x, y))
+          if x > left { gaps.push((image.at(x, y) - image.at(x - 1, y)).abs()) }
+        }
+      }
+
+      noise = max(F64(median(gaps)) / median_gap, least_noise)
+      tiles.push(Tile { level: F64(median(levels)), noise })
+    }
+  }
+
+  Sky { across, down, tiles }
+}
+
+// What one count of the sensor adds to a pixel. Cameras of 8 to 14 bits often leave the low bits 0.
+fn count_size(image: Frame) -> Int {
+  var used_bits: u16 = 0x100
+  for pixel in image.pixels { used_bits |= pixel }
+  Int(used_bits).gcd(0x100)
+}
+
+// What the pixel would read with no star on it.
+pub fn Sky.level(self, x: Int, y: Int) -> F64 {
+  (column, rightward) = @across.locate(x)
+  (row, downward) = @down.locate(y)
+  upper = blend(@tile(column, row).level, @tile(column + 1, row).level, rightward)
+  lower = blend(@tile(column, row + 1).level, @tile(column + 1, row + 1).level, rightward)
+  blend(upper, lower, downward)
+}
+
+// The standard deviation of the sky around the pixel.
+pub fn Sky.noise(self, x: Int, y: Int) -> F64 {
+  @tile(x * @across.tiles / @across.pixels, y * @down.tiles / @down.pixels).noise
+}
+
+fn Sky.tile(self, column: Int, row: Int) -> Tile { @tiles[row * @across.tiles + column] }
+
+fn blend(from: F64, to: F64, share: F64) -> F64 { from + (to - from) * share }

@@ -1,0 +1,26 @@
+import ./canvas { Canvas }
+import ./vector { Vector }
+
+test "stars and hot pixels aren't counted as sky" {
+  var scene = Canvas()
+  scene.add_star(Vector(16.0, 16.0), 40000.0)
+  scene.add_pixel(3, 3, 60000.0)
+  background = Sky(scene.expose())
+  expect background.level(16, 16).is_near(1000.0, 3.0)
+  expect background.noise(16, 16).is_near(10.0, 2.0)
+}
+
+test "a moonlit slope is followed into the corners" {
+  var scene = Canvas()
+  scene.add_glow(Vector(4.0, -3.0))
+  background = Sky(scene.expose())
+  (x, y) = (each(0, 31, 32, 95), each(0, 40, 63))
+  expect background.level(x, y).is_near(F64(1000 + 4 * x - 3 * y), 5.0)
+  expect background.noise(x, y).is_near(10.0, 2.0)
+}
+
+test "the noise is never less than one count of the sensor" {
+  (value, count) = each((1001, 1.0), (63 * 16, 16.0), (0, 256.0))
+  image = Frame { width: 16, height: 17, pixels: List.filled(16 * 17, u16(value)) }
+  expect Sky(image).noise(15, 16) == count
+}
