@@ -21,8 +21,10 @@ pub fn Camera.decode(self, bytes: [u8]) -> Frame {
   Frame { width: @width, height: @height, pixels }
 }
 
+pub fn Frame.has(self, x: Int, y: Int) -> Bool { 0 <= x < @width and 0 <= y < @height }
+
 pub fn Frame.at(self, x: Int, y: Int) -> Int {
-  require 0 <= x < @width, 0 <= y < @height
+  require @has(x, y)
 
   @pixels[y * @width + x]
 }

@@ -1,0 +1,108 @@
+// Finds the stars in a frame, and measures them.
+import ./frame { Frame }
+import ./sky { Sky }
+import ./vector { Vector }
+
+// A pixel is bright if it's this many times the noise above the sky.
+const bright_sigmas = 2.5
+
+// The fewest lit pixels that make a star.
+const min_area = 4
+
+// How many times brighter than its neighbors a pixel of a star can be. This allows for a star
+// that's 1.4 pixels wide at half its height.
+const max_sharpness = 4.0
+
+// The 3 by 3 block around a pixel, including the pixel itself.
+const block = [(-1, -1), (0, -1), (1, -1), (-1, 0), (0, 0), (1, 0), (-1, 1), (0, 1), (1, 1)]
+
+pub data Pixel { x: Int, y: Int }
+
+pub data Star {
+  center: Vector,
+  pixels: List<Pixel>,
+  flux: F64,  // its light above the sky, apart from any hot pixels'
+}
+
+// Returns the stars that are wholly inside the frame, with the brightest first.
+pub fn find(image: Frame) -> List<Star> {
+  background = Sky(image)
+  var found = List<Star>(), taken = List.filled(image.pixels.size, false)
+  for y in 0..image.height {
+    for x in 0..image.width {
+      if taken[y * image.width + x] or not is_lit(image, background, x, y) { continue }
+      patch = flood(image, background, Pixel { x, y }, edit taken)
+      if patch.size < min_area or patch.any(pixel => is_at_edge(image, pixel)) { continue }
+      if measure(image, background, patch) is some(star) { found.push(star) }
+    }
+  }
+
+  found.sort_by(star => -star.flux)
+  found
+}
+
+fn is_bright(image: Frame, background: Sky, x: Int, y: Int) -> Bool {
+  image.has(x, y)
+    and F64(image.at(x, y)) > background.level(x, y) + bright_sigmas * background.noise(x, y)
+}
+
+// Starlight is spread out, so it brightens most of a block. A hot pixel, a bad column or a cosmic
+// ray's track doesn't.
+fn is_lit(image: Frame, background: Sky, x: Int, y: Int) -> Bool {
+  is_bright(image, background, x, y)
+    and block.count(((dx, dy)) => is_bright(image, background, x + dx, y + dy)) >= 5
+}
+
+// A star that's cut off by the edge would seem to be further in than it is.
+fn is_at_edge(image: Frame, pixel: Pixel) -> Bool {
+  not (0 < pixel.x < image.width - 1 and 0 < pixel.y < image.height - 1)
+}
+
+// Returns the lit pixels that are joined to `seed`, and marks them as taken.
+fn flood(image: Frame, background: Sky, seed: Pixel, edit taken: [Bool]) -> List<Pixel> {
+  var patch: List<Pixel> = [seed], done = 0
+  taken[seed.y * image.width + seed.x] = true
+  while done < patch.size {
+    for (dx, dy) in block {
+      (x, y) = (patch[done].x + dx, patch[done].y + dy)
+      if image.has(x, y) and not taken[y * image.width + x] and is_lit(image, background, x, y) {
+        taken[y * image.width + x] = true
+        patch.push(Pixel { x, y })
+      }
+    }
+
+    done += 1
+  }
+
+  patch
+}
+
+// Returns none if nothing bright is left of the patch once its hot pixels are mended.
+fn measure(image: Frame, background: Sky, take patch: List<Pixel>) -> Star? {
+  var flux = 0.0, total_weight = 0.0, moment = vector.zero
+  for pixel in patch {
+    light = starlight(image, background, pixel)
+    flux += light
+
+    // A pixel that's only just bright weighs nothing, so the center doesn't jump as it comes and
+    // goes.
+    weight = max(light - bright_sigmas * background.noise(pixel.x, pixel.y), 0.0)
+    total_weight += weight
+    moment = moment.plus(Vector(F64(pixel.x), F64(pixel.y)).times(weight))
+  }
+
+  if total_weight == 0.0 { return none }
+  Star { center: moment.times(1.0 / total_weight), pixels: patch, flux }
+}
+
+// A pixel's light above the sky. If the pixel is hot, its neighbors stand in for it. They're those
+// beside it or those above and below, whichever are dimmer, in case the whole column is bad.
+fn starlight(image: Frame, background: Sky, pixel: Pixel) -> F64 {
+  Pixel { x, y } = pixel
+  level = background.level(x, y)
+  own = F64(image.at(x, y)) - level
+  pair = min(image.at(x - 1, y) + image.at(x + 1, y), image.at(x, y - 1) + image.at(x, y + 1))
+  around = F64(pair) / 2.0 - level
+  is_hot = own > max_sharpness * (around + bright_sigmas * background.noise(x, y))
+  if is_hot { around } else { own }
+}
