@@ -6,8 +6,9 @@ import ./vector { Vector }
 // A pixel is bright if it's this many times the noise above the sky.
 const bright_sigmas = 2.5
 
-// The fewest lit pixels that make a star.
+// How many lit pixels make a star. A larger patch is glare.
 const min_area = 4
+const max_area = 10_000
 
 // How many times brighter than its neighbors a pixel of a star can be. This allows for a star
 // that's 1.4 pixels wide at half its height.
@@ -21,8 +22,17 @@ pub data Pixel { x: Int, y: Int }
 pub data Star {
   center: Vector,
   pixels: List<Pixel>,
-  flux: F64,  // its light above the sky, apart from any hot pixels'
+  flux: F64,   // its light above the sky, apart from any hot pixels'
+  peak: F64,   // the light above the sky in its brightest pixel, even if that's hot
+  noise: F64,  // what the sky's noise adds to `flux`, as a standard deviation
+  spread: Spread,
 }
+
+// The standard deviations of a star's light, along its longest and its shortest direction.
+pub data Spread { long: F64, short: F64 }
+
+// How much one pixel counts toward a star's center and spread.
+type Sample { place: Vector, weight: F64 }
 
 // Returns the stars that are wholly inside the frame, with the brightest first.
 pub fn find(image: Frame) -> List<Star> {
@@ -32,7 +42,8 @@ pub fn find(image: Frame) -> List<Star> {
     for x in 0..image.width {
       if taken[y * image.width + x] or not is_lit(image, background, x, y) { continue }
       patch = flood(image, background, Pixel { x, y }, edit taken)
-      if patch.size < min_area or patch.any(pixel => is_at_edge(image, pixel)) { continue }
+      if not (min_area <= patch.size <= max_area) { continue }
+      if patch.any(pixel => is_at_edge(image, pixel)) { continue }
       if measure(image, background, patch) is some(star) { found.push(star) }
     }
   }
@@ -79,20 +90,41 @@ fn flood(image: Frame, background: Sky, seed: Pixel, edit taken: [Bool]) -> List
 
 // Returns none if nothing bright is left of the patch once its hot pixels are mended.
 fn measure(image: Frame, background: Sky, take patch: List<Pixel>) -> Star? {
-  var flux = 0.0, total_weight = 0.0, moment = vector.zero
+  var flux = 0.0, peak = 0.0, variance = 0.0, samples = List<Sample>()
   for pixel in patch {
+    Pixel { x, y } = pixel
     light = starlight(image, background, pixel)
+    noise = background.noise(x, y)
     flux += light
+    peak = max(peak, F64(image.at(x, y)) - background.level(x, y))
+    variance += noise * noise
 
-    // A pixel that's only just bright weighs nothing, so the center doesn't jump as it comes and
-    // goes.
-    weight = max(light - bright_sigmas * background.noise(pixel.x, pixel.y), 0.0)
-    total_weight += weight
-    moment = moment.plus(Vector(F64(pixel.x), F64(pixel.y)).times(weight))
+    // A pixel that's barely bright weighs nothing, so the center doesn't jump as it comes and goes.
+    weight = light - bright_sigmas * noise
+    if weight > 0.0 {
+      samples.push(Sample { place: Vector(F64(x), F64(y)), weight })
+    }
   }
 
-  if total_weight == 0.0 { return none }
-  Star { center: moment.times(1.0 / total_weight), pixels: patch, flux }
+  if samples.is_empty() { return none }
+  center =
+    Vector(weighted_mean(samples, place => place.x), weighted_mean(samples, place => place.y))
+  spread = spread_of(samples, center)
+  Star { center, pixels: patch, flux, peak, noise: variance.sqrt(), spread }
+}
+
+fn spread_of(samples: [Sample], center: Vector) -> Spread {
+  xx = weighted_mean(samples, place => (place.x - center.x).powi(2))
+  yy = weighted_mean(samples, place => (place.y - center.y).powi(2))
+  xy = weighted_mean(samples, place => (place.x - center.x) * (place.y - center.y))
+  mean = (xx + yy) / 2.0 + 1.0 / 12.0  // Each pixel is a square, with a variance of its own.
+  stretch = ((xx - yy) / 2.0).hypot(xy)
+  Spread { long: (mean + stretch).sqrt(), short: (mean - stretch).sqrt() }
+}
+
+fn weighted_mean(samples: [Sample], value_at: fn(Vector) -> F64) -> F64 {
+  samples.sum(sample => sample.weight * value_at(sample.place))
+    / samples.sum(sample => sample.weight)
 }
 
 // A pixel's light above the sky. If the pixel is hot, its neighbors stand in for it. They're those

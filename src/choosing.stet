@@ -1,0 +1,68 @@
+// Decides which stars are fit to guide by.
+import ./frame { Frame }
+import ./stars { Spread, Star }
+
+const max_guide_stars = 12
+
+// Only this many of the brightest stars are considered, which bounds the work in a dense field.
+pub const max_candidates = 500
+
+// A star is crowded if another within this many pixels has this share of its light, or more.
+const isolation = 12.0
+const crowding_share = 0.1
+
+// The pixels between a guide star and the frame's edge, which leave it room to drift.
+const margin = 8.0
+
+const min_signal_to_noise = 15.0
+
+// A spot that's longer than this for its width is a close pair or a satellite's trail.
+const max_elongation = 1.6
+
+// A spot whose standard deviation is more pixels than this is a planet or a lit cloud.
+const max_spread = 8.0
+
+// Returns the guide stars, with the brightest first. There may be too few to guide by.
+pub fn choose(image: Frame, saturation: u16) -> List<Star> {
+  found = stars.find(image)
+  var chosen = List<Star>()
+  for index in 0..min(found.size, max_candidates) {
+    if chosen.size == max_guide_stars { break }
+    star = found[index]
+    is_fit = is_unsaturated(star, image, saturation)
+      and is_well_inside(star, image)
+      and is_starlike(star)
+      and is_isolated(found, index)
+    if is_fit { chosen.push(star) }
+  }
+
+  chosen
+}
+
+fn is_unsaturated(star: Star, image: Frame, saturation: u16) -> Bool {
+  star.pixels.all(pixel => image.at(pixel.x, pixel.y) < saturation)
+}
+
+fn is_well_inside(star: Star, image: Frame) -> Bool {
+  margin <= star.center.x <= F64(image.width - 1) - margin
+    and margin <= star.center.y <= F64(image.height - 1) - margin
+}
+
+fn is_starlike(star: Star) -> Bool {
+  Spread { long, short } = star.spread
+  star.flux >= min_signal_to_noise * star.noise
+    and star.peak <= star.flux / 2.0  // This rules out a hot pixel that leaks into its neighbors.
+    and long <= max_elongation * short
+    and long <= max_spread
+}
+
+fn is_isolated(found: [Star], index: Int) -> Bool {
+  star = found[index]
+  for other_index, other in found {
+    is_crowding =
+      other.flux >= crowding_share * star.flux and other.center.distance_to(star.center) < isolation
+    if other_index != index and is_crowding { return false }
+  }
+
+  true
+}
