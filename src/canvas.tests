@@ -41,3 +41,13 @@ pub fn Canvas.expose(self, seed: Int = 1, noise: F64 = 10.0) -> Frame {
   pixels = @light.map(light => u16((light + noise * rng.normal()).round().to_int_clamped(0, 65535)))
   Frame { width: camera.width, height: camera.height, pixels }
 }
+
+// Six stars that are all fit to guide by.
+pub const field: List<Vector> = [
+  Vector(22.3, 18.6),
+  Vector(47.9, 16.1),
+  Vector(70.5, 22.5),
+  Vector(28.0, 44.2),
+  Vector(44.6, 33.4),
+  Vector(66.2, 46.8),
+]

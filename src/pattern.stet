@@ -1,0 +1,99 @@
+// Recognizes the guide stars by their spacing. Drift shifts them all alike, so they're the stars
+// that one shift carries the pattern onto. Brightness isn't compared, since clouds change it.
+import math { pi }
+import ./averages { middle_mean }
+import ./vector { Vector }
+
+pub const min_stars = 3
+
+// A guide star agrees with a shift if a star is within this many pixels of where that puts it.
+const tolerance = 1.5
+
+// The pattern is looked for within this many pixels of where it's expected, before anywhere else.
+const nearby = 5.0
+
+// A match is only believed if unrelated stars would give one this seldom.
+const max_coincidence = 0.001
+
+// A search of the whole frame uses only this many of the brightest stars, which bounds its work.
+const max_searched = 1000
+
+// `agreeing` of the guide stars were seen about `shift` away from their homes.
+pub data Sighting { shift: Vector, agreeing: Int }
+
+// `homes` are where the guide stars were chosen. `seen` are the stars in a frame of `area` pixels,
+// with the brightest first. Returns none if it can't be sure of the pattern.
+pub fn recognize(homes: [Vector], seen: [Vector], area: Int, expected: Vector) -> Sighting? {
+  brightest = seen.first_items(max_searched)
+  search(homes, seen, area, expected, nearby)
+    else search(homes, brightest, area, expected, F64.infinity())
+}
+
+// Whether `count` of the guide stars are enough to move the telescope by.
+pub fn is_quorum(count: Int, guide_stars: Size) -> Bool {
+  count >= min_stars and count > guide_stars / 2
+}
+
+// Looks for the pattern at a shift within `reach` of `expected`.
+fn search(homes: [Vector], seen: [Vector], area: Int, expected: Vector, reach: F64) -> Sighting? {
+  shift = try best_shift(homes, seen, expected, reach)
+  agreeing = homes.count(home => seen.any(star => agrees(home, star, shift)))
+  is_sure = is_quorum(agreeing, homes.size)
+    and coincidences(agreeing, homes.size, seen.size, area, reach) <= max_coincidence
+  if is_sure { Sighting { shift, agreeing } } else { none }
+}
+
+fn agrees(home: Vector, star: Vector, shift: Vector) -> Bool {
+  star.minus(home).distance_to(shift) <= tolerance
+}
+
+// Tries each star as each guide star, and returns the shift that the most agree with. Returns none
+// if a different shift does as well.
+fn best_shift(homes: [Vector], seen: [Vector], expected: Vector, reach: F64) -> Vector? {
+  var tried = List<Sighting>()
+  for home in homes {
+    for star in seen {
+      guess = star.minus(home)
+      if guess.distance_to(expected) > reach { continue }
+
+      // The guess has all of one star's shimmer, so the others may be twice as far from it.
+      rough = shifts_near(homes, seen, guess, 2.0 * tolerance)
+      if not is_quorum(rough.size, homes.size) { continue }
+      close = shifts_near(homes, seen, shared_shift(rough), tolerance)
+      if not close.is_empty() {
+        tried.push(Sighting { shift: shared_shift(close), agreeing: close.size })
+      }
+    }
+  }
+
+  best = try tried.max_by(sighting => sighting.agreeing)
+  has_rival = tried.any(
+    other => other.agreeing == best.agreeing
+      and other.shift.distance_to(best.shift) > 2.0 * tolerance
+  )
+  if has_rival { none } else { best.shift }
+}
+
+// How far each guide star has moved, for those that have a star within `radius` of the guess.
+fn shifts_near(homes: [Vector], seen: [Vector], guess: Vector, radius: F64) -> List<Vector> {
+  homes.filter_map(home => {
+    nearest = try seen.min_by(star => star.minus(home).distance_to(guess))
+    shift = nearest.minus(home)
+    if shift.distance_to(guess) <= radius { some(shift) } else { none }
+  })
+}
+
+// The air moves each star a little by itself, and that averages out.
+fn shared_shift(shifts: [Vector]) -> Vector {
+  Vector(middle_mean(shifts.map(shift => shift.x)), middle_mean(shifts.map(shift => shift.y)))
+}
+
+// About how many matches this good there would be within `reach`, among stars scattered at random.
+fn coincidences(agreeing: Int, guide_stars: Int, seen: Int, area: Int, reach: F64) -> F64 {
+  density = F64(seen) / F64(area)
+  stars_in_reach = min(density * pi * reach * reach, F64(seen))
+  chance_of_agreeing = density * pi * tolerance * tolerance
+  var subsets = 1.0
+  for i in 0..agreeing { subsets *= F64(guide_stars - i) / F64(i + 1) }
+  subsets * stars_in_reach * chance_of_agreeing.powi(agreeing - 1)
+}

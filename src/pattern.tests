@@ -1,0 +1,64 @@
+import random
+import ./canvas { field }
+
+const area = 96 * 64
+
+fn shifted(places: [Vector], shift: Vector) -> List<Vector> {
+  places.map(place => place.plus(shift))
+}
+
+fn look_for(homes: [Vector], seen: [Vector]) -> Sighting? {
+  recognize(homes, seen, area, vector.zero)
+}
+
+test "the pattern is found at any shift, in any order, among strangers" (x: i8, y: i8, seed: u8) {
+  shift = Vector(F64(x) / 4.0, F64(y) / 4.0)
+  var seen = shifted(field[1..], shift), rng = random.new(seed)
+  seen.extend([Vector(5.0, 9.0), Vector(88.0, 57.0)])
+  rng.shuffle(edit seen)
+  sighting = look_for(field, seen) else panic("it wasn't found")
+  expect sighting.shift.distance_to(shift) < 1e-9
+}
+
+test "it takes three stars, and more than half of them" {
+  (guide_stars, needed) = each((3, 3), (4, 3), (5, 3), (6, 4))
+  visible = each(0..=guide_stars)
+  sighting = look_for(field[..guide_stars], shifted(field[..visible], Vector(each(1.0, 9.0), 2.0)))
+  expect sighting?.agreeing == if visible >= needed { some(visible) } else { none }
+}
+
+test "one star that wanders is outvoted" {
+  (wander, agreeing) = each((1.4, 6), (1.6, 5), (4.0, 5))
+  var seen = copy field
+  seen[each(0..6)].x += wander
+  expect look_for(field, seen) == Sighting { shift: vector.zero, agreeing }
+}
+
+test "stars that shimmer in opposite directions still agree" {
+  var seen = copy field[..3]
+  seen[0].x += 1.2
+  seen[1].x -= 1.2
+  seen[2].y += 1.2
+  expect look_for(field[..3], seen) == Sighting { shift: vector.zero, agreeing: 3 }
+}
+
+test "stars that go their own ways don't agree" {
+  seen = shifted(field[..3], Vector(2.0, 0.0)) + shifted(field[3..], Vector(-2.0, 0.0))
+  expect look_for(field, seen) is none
+}
+
+test "a pattern that appears twice is only believed where it was expected" {
+  twin = shifted(field, Vector(0.0, 9.0))
+  expect look_for(field, twin + shifted(field, Vector(9.0, 0.0))) is none
+  expect look_for(field, twin + field[1..]) == Sighting { shift: vector.zero, agreeing: 5 }
+}
+
+test "a crowd of unrelated stars isn't mistaken for the pattern" {
+  homes = field[..each(3, 5, 6)]
+  count = each(10, 40)
+  var rng = random.new(1)
+  for _ in 0..100 {
+    seen = List.filled_by(count, _ => Vector(96.0 * rng.float(), 64.0 * rng.float()))
+    expect look_for(homes, seen) is none
+  }
+}
