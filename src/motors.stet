@@ -28,3 +28,27 @@ pub fn Motors.new(ra: Vector, dec: Vector, limit: Limit) -> Motors? {
     and ra.cross(dec).abs() >= min_axis_sine * ra.length() * dec.length()
   if is_usable { Motors { ra, dec, limit } } else { none }
 }
+
+// The steps for one answer. `is_limited` says that the limit cut them short.
+pub data Correction { steps: Steps, is_limited: Bool }
+
+// The whole steps that come nearest to moving the stars by `wanted`. If that's over the limit, both
+// motors are cut back alike, so that the stars still head the right way.
+pub fn Motors.correction(self, wanted: Vector) -> Correction {
+  require wanted.length().is_finite()
+
+  ra = wanted.cross(@dec) / @ra.cross(@dec)
+  dec = @ra.cross(wanted) / @ra.cross(@dec)
+  longer = max(ra.abs(), dec.abs())
+  is_limited = longer.round() > F64(@limit)
+  share = if is_limited { F64(@limit) / longer } else { 1.0 }
+  steps = Steps { ra: @whole_steps(ra * share), dec: @whole_steps(dec * share) }
+  Correction { steps, is_limited }
+}
+
+fn Motors.whole_steps(self, steps: F64) -> Int { steps.round().to_int_clamped(-@limit, @limit) }
+
+// How far the steps move the stars.
+pub fn Motors.movement(self, steps: Steps) -> Vector {
+  @ra.times(F64(steps.ra)).plus(@dec.times(F64(steps.dec)))
+}

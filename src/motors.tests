@@ -1,0 +1,22 @@
+// The camera is mirrored, and a quarter of a turn from the motors.
+fn correction_for(x: F64, y: F64) -> (Int, Int, Bool) {
+  mount = Motors.new(Vector(0.0, 0.1), Vector(0.5, 0.0), 20) else panic("they were refused")
+  Correction { steps, is_limited } = mount.correction(Vector(x, y))
+  (steps.ra, steps.dec, is_limited)
+}
+
+expect correction_for(0.2, -0.04) == (0, 0, false)
+expect correction_for(-1.3, 0.26) == (3, -3, false)
+expect correction_for(0.0, 2.04) == (20, 0, false)
+expect correction_for(0.0, 2.06) == (20, 0, true)
+expect correction_for(10.0, -8.0) == (-20, 5, true)
+
+test "a correction finds the steps of a movement, at any angle" (ra: i8, dec: i8, angle: u8) {
+  ra_angle = F64(angle)
+  dec_angle = ra_angle + each(0.4, 1.57, -2.0)
+  ra_step = Vector(ra_angle.cos(), ra_angle.sin()).times(0.001)
+  dec_step = Vector(dec_angle.cos(), dec_angle.sin()).times(30.0)
+  mount = Motors.new(ra_step, dec_step, 128) else panic("they were refused")
+  steps = Steps { ra, dec }
+  expect mount.correction(mount.movement(steps)) == Correction { steps, is_limited: false }
+}
