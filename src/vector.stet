@@ -18,3 +18,8 @@ pub fn Vector.minus(self, other: Vector) -> Vector { Vector { x: @x - other.x, y
 pub fn Vector.times(self, factor: F64) -> Vector { Vector { x: @x * factor, y: @y * factor } }
 
 pub fn Vector.distance_to(self, other: Vector) -> F64 { @minus(other).length() }
+
+// The same direction, but no longer than `longest`.
+pub fn Vector.shortened_to(self, longest: F64) -> Vector {
+  if @length() > longest { @times(longest / @length()) } else { self }
+}

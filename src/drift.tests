@@ -1,0 +1,71 @@
+import random
+
+// A telescope that moves only along x.
+data Night {
+  knock: F64 = 0.0,  // how far off it starts
+  rate: F64 = 0.0,
+  shimmer: F64 = 0.0,
+  step: F64 = 0.01,
+  strength: F64 = 1.0,    // how far a step really goes, as a share of `step`
+  is_late: Bool = false,  // whether each correction is made a frame late
+}
+
+// How far off the telescope really is, in each of 500 frames.
+fn Night.errors(self) -> List<F64> {
+  var tracked = Drift {}, rng = random.new(1), errors = List<F64>()
+  var error = @knock, previous = 0.0
+  for _ in 0..500 {
+    error += @rate
+    errors.push(error)
+    tracked.observe(Vector(error + @shimmer * rng.normal(), 0.0))
+    movement = (tracked.wanted_movement().x / @step).round() * @step
+    tracked.record_movement(Vector(movement, 0.0))
+    error += @strength * if @is_late { previous } else { movement }
+    previous = movement
+  }
+
+  errors
+}
+
+fn root_mean_square(errors: [F64]) -> F64 {
+  (errors.sum(error => error * error) / F64(errors.size)).sqrt()
+}
+
+test "a steady drift is followed with no lag" {
+  errors = Night { rate: each(0.002, -0.1, 1.5) }.errors()
+  expect errors[100..].all(error => error.abs() < 0.02)
+}
+
+// Chasing every frame would shake it by the whole shimmer.
+test "shimmer shakes the telescope by less than half of itself" {
+  shimmer = each(0.1, 0.4, 1.5)
+  errors = Night { shimmer, rate: 0.05 }.errors()
+  expect root_mean_square(errors[100..]) < 0.5 * shimmer
+}
+
+test "a knock is mostly undone in six frames, with little overshoot" {
+  errors = Night { knock: 10.0 }.errors()
+  expect errors[6..].all(error => -0.2 < error < 0.5)
+}
+
+test "a late or badly calibrated mount still settles" {
+  night = Night {
+    knock: 10.0,
+    rate: 0.1,
+    strength: each(0.5, 1.0, 1.5),
+    is_late: each(false, true),
+  }
+
+  expect night.errors()[100..].all(error => error.abs() < 0.05)
+}
+
+test "a coarse motor doesn't hunt around a place that it can't reach" {
+  expect Night { knock: 0.3, step: 1.0 }.errors().all(error => error == 0.3)
+}
+
+test "what happened out of sight isn't learned as a rate" {
+  var tracked = Drift {}
+  tracked.lose_sight()
+  tracked.observe(Vector(9.0, -4.0))
+  expect tracked.rate == vector.zero
+}
