@@ -1,10 +1,17 @@
 // What the controller is told about one frame.
 import ./motors { Steps }
+import ./pattern { Sighting }
 
 pub table Note  | word: Str {
   no_setup      | "no-setup"       // the connection has no accepted SETUP
   wrong_size    | "wrong-size"     // the frame isn't the size that was set up
   too_few_stars | "too-few-stars"  // there aren't enough good stars to choose
+  locked        | "locked"         // the guide stars were chosen from this frame
+  guiding       | "guiding"        // enough of them agree
+  recovered     | "recovered"      // they agree again, after being clouded or lost
+  limited       | "limited"        // they agree, and the correction was cut to the limit
+  clouded       | "clouded"        // too few stars can be seen
+  lost          | "lost"           // there are enough stars, but too few fit the pattern
 }
 
-pub data Answer { note: Note, steps: Steps = motors.still }
+pub data Answer { note: Note, steps: Steps = motors.still, sighting: Sighting? = none }

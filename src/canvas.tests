@@ -51,3 +51,10 @@ pub const field: List<Vector> = [
   Vector(44.6, 33.4),
   Vector(66.2, 46.8),
 ]
+
+// A dark sky with stars at `places`, all moved by `shift`.
+pub fn starry(places: [Vector], shift: Vector = vector.zero, peak: F64 = 3000.0) -> Canvas {
+  var scene = Canvas()
+  for place in places { scene.add_star(place.plus(shift), peak) }
+  scene
+}

@@ -26,6 +26,9 @@ pub type Drift {
   pub readonly is_in_sight: Bool = true,
 }
 
+// The stars have just been chosen, so they're at home.
+pub fn Drift.new() -> Drift { Drift {} }
+
 // Takes in the stars' shift in a new frame.
 pub fn Drift.observe(edit self, shift: Vector) {
   reach = shimmer_reach * @shimmer

@@ -1,0 +1,44 @@
+// Guides one telescope: it chooses the stars, and then answers each frame with a correction.
+import ./answer { Answer, Note }
+import ./choosing
+import ./drift { Drift }
+import ./frame { Camera, Frame }
+import ./motors { Motors }
+import ./pattern { Sighting }
+import ./stars
+import ./vector { Vector }
+
+pub type Guider {
+  pub readonly camera: Camera,
+  pub readonly motors: Motors,
+  homes: List<Vector> = [],  // where the guide stars were chosen, or empty until they have been
+  drift: Drift = Drift.new(),
+}
+
+pub fn Guider.new(camera: Camera, mount: Motors) -> Guider { Guider { camera, motors: mount } }
+
+pub fn Guider.answer(edit self, image: Frame) -> Answer {
+  if @homes.is_empty() { @lock_on(image) } else { @follow(image) }
+}
+
+fn Guider.lock_on(edit self, image: Frame) -> Answer {
+  chosen = choosing.choose(image, @camera.saturation)
+  if chosen.size < pattern.min_stars { return Answer { note: :too_few_stars } }
+  @homes = chosen.map(star => star.center)
+  Answer { note: :locked, sighting: Sighting { shift: vector.zero, agreeing: chosen.size } }
+}
+
+fn Guider.follow(edit self, image: Frame) -> Answer {
+  seen = stars.find(image).map(star => star.center)
+  sighting = pattern.recognize(@homes, seen, image.pixels.size, @drift.last_shift) else {
+    @drift.lose_sight()
+    return Answer { note: if pattern.is_quorum(seen.size, @homes.size) { :lost } else { :clouded } }
+  }
+
+  usual_note: Note = if @drift.is_in_sight { :guiding } else { :recovered }
+  @drift.observe(sighting.shift)
+  correction = @motors.correction(@drift.wanted_movement())
+  @drift.record_movement(@motors.movement(correction.steps))
+  note: Note = if correction.is_limited { :limited } else { usual_note }
+  Answer { note, steps: correction.steps, sighting }
+}

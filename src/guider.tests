@@ -1,0 +1,95 @@
+import ./canvas { field, starry }
+
+// A telescope that obeys its guider. Its camera is at an angle to its motors, and has hot pixels.
+type Telescope { guider: Guider, error: Vector = vector.zero, frames: Int = 0 }
+
+fn Telescope.new() -> Telescope {
+  mount = Motors.new(Vector(0.08, 0.06), Vector(0.03, -0.04), 20) else panic("they were refused")
+  Telescope { guider: Guider(canvas.camera, mount) }
+}
+
+fn Telescope.look(edit self, places: [Vector] = field, peak: F64 = 3000.0) -> Answer {
+  var scene = starry(places, @error, peak)
+  for i in 0..8 { scene.add_pixel(9 + 11 * i, 9 + i % 2 * 46, 45000.0) }
+  @frames += 1
+  given = @guider.answer(scene.expose(@frames))
+  (ra, dec) = (F64(given.steps.ra), F64(given.steps.dec))
+  @knock(0.08 * ra + 0.03 * dec, 0.06 * ra - 0.04 * dec)
+  given
+}
+
+fn Telescope.knock(edit self, x: F64, y: F64) { @error = @error.plus(Vector(x, y)) }
+
+fn locked_telescope() -> Telescope {
+  var telescope = Telescope()
+  expect telescope.look().note == :locked
+  telescope
+}
+
+test "it waits for three good stars, and hot pixels don't make up the number" {
+  var telescope = Telescope()
+  for count in 0..3 {
+    expect telescope.look(field[..count]) == Answer { note: :too_few_stars }
+  }
+
+  expect telescope.look(peak: 90000.0) == Answer { note: :too_few_stars }
+  expect telescope.look(field[..3])
+    == Answer { note: :locked, sighting: Sighting { shift: vector.zero, agreeing: 3 } }
+  expect telescope.look(field[..3]).note == :guiding
+}
+
+test "drifting stars are held within a tenth of a pixel" {
+  var telescope = locked_telescope()
+  for i in 0..80 {
+    telescope.knock(0.2, -0.1)
+    if i >= 50 { expect telescope.error.length() < 0.1 }
+    expect telescope.look().note == :guiding
+  }
+}
+
+test "it holds still under a cloud, and then brings the stars home" {
+  var telescope = locked_telescope()
+  for _ in 0..10 {
+    telescope.knock(0.1, 0.1)
+    expect telescope.look().note == :guiding
+  }
+
+  for i in 0..12 {
+    telescope.knock(0.1, 0.1)
+    expect telescope.look(field[..i % 4]) == Answer { note: :clouded }
+  }
+
+  expect telescope.look().note == :recovered
+  for _ in 0..50 { expect telescope.look().note == :guiding }
+  expect telescope.error.length() < 0.1
+}
+
+test "other stars aren't followed, and its own are known again far away" {
+  var telescope = locked_telescope()
+  mirrored = field.map(place => Vector(95.0 - place.x, place.y))
+  expect telescope.look(mirrored) == Answer { note: :lost }
+  telescope.knock(-24.0, 9.0)  // One star is now outside the frame.
+  expect telescope.look().note == :limited
+  for _ in 0..50 { _ = telescope.look() }
+  expect telescope.error.length() < 0.1
+}
+
+test "guide stars that dim or saturate are still followed" {
+  var telescope = locked_telescope()
+  telescope.knock(1.0, 0.5)
+  sighting = telescope.look(peak: each(150.0, 90000.0)).sighting else panic("they were lost")
+  expect sighting.agreeing == 6
+  expect sighting.shift.distance_to(Vector(1.0, 0.5)) < 0.1
+}
+
+type Visible = Int where 0 <= it <= 6
+
+test "any night keeps to the limit, and to the quorum" (night: [(i8, i8, Visible); 6]) {
+  var telescope = locked_telescope()
+  for (x, y, visible) in night {
+    telescope.knock(F64(x) / 8.0, F64(y) / 8.0)
+    steps = telescope.look(field[..visible]).steps
+    expect steps.ra.abs() <= 20 and steps.dec.abs() <= 20
+    if visible <= 3 { expect steps == motors.still }
+  }
+}
