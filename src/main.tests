@@ -1,5 +1,8 @@
 // These tests run the real main on a simulated network and clock.
+import tasks
 import server/scenarios { checkpoint, close, send_sigterm, write_bytes }
+import ./canvas { field, starry }
+import ./vector { Vector }
 
 const setup = "SETUP size=96x64 saturation=60000 ra=0.1,0 dec=0,0.1 limit=20\n"
 const ready = "READY bytes=12288 limit=20\n"
@@ -15,6 +18,49 @@ fn send(connection: Str, bytes: [u8]) -> Text {
 
 fn blank_frame(id: Int, size: Size = 12288) -> List<u8> {
   concat(["FRAME {id} {size}\n", List.filled(size, u8('\n'))])
+}
+
+fn star_frame(id: Int, x: F64, y: F64) -> List<u8> {
+  var bytes = concat(["FRAME {id} 12288\n"])
+  for pixel in starry(field, Vector(x, y)).expose(noise: 0.0).pixels { bytes.put_le16(pixel) }
+  bytes
+}
+
+test "a controller locks on, waits out a cloud, and is nudged back" with scenarios {
+  with_server(() => {
+    expect send("a", setup) == ready
+    expect send("a", star_frame(1, 0.0, 0.0)) == "NUDGE 1 0 0 locked stars=6 shift=0.00,0.00\n"
+    expect send("a", star_frame(2, 1.0, 0.0)) == "NUDGE 2 -4 0 guiding stars=6 shift=1.00,0.00\n"
+    expect send("a", blank_frame(3)) == "NUDGE 3 0 0 clouded\n"
+    expect send("a", star_frame(4, 0.0, -3.0))
+      == "NUDGE 4 0 13 recovered stars=6 shift=0.00,-3.00\n"
+    expect send("a", star_frame(5, 0.0, 9.0)) == "NUDGE 5 0 -20 limited stars=6 shift=0.00,9.00\n"
+  })
+}
+
+test "a new setup chooses new stars, and has its own limit" with scenarios {
+  with_server(() => {
+    _ = send("a", concat([setup, star_frame(1, 0.0, 0.0), setup.replace("=20", "=3")]))
+    expect send("a", star_frame(2, 9.0, 0.0)) == "NUDGE 2 0 0 locked stars=6 shift=0.00,0.00\n"
+    expect send("a", star_frame(3, 0.0, 0.0)) == "NUDGE 3 3 0 limited stars=6 shift=-9.00,0.00\n"
+  })
+}
+
+test "telescopes that guide at the same time don't affect each other" with scenarios {
+  with_server(() => {
+    replies = simulate(only: [], () => tasks.map_index(3, i => {
+      own_setup = setup.replace("=20", "={i + 1}")
+      send("{i}", concat([own_setup, star_frame(1, F64(i), 0.0), star_frame(2, 9.0, 0.0)]))
+    }))
+
+    for i, reply in replies {
+      expect reply.lines() == [
+        "READY bytes=12288 limit={i + 1}",
+        "NUDGE 1 0 0 locked stars=6 shift=0.00,0.00",
+        "NUDGE 2 -{i + 1} 0 limited stars=6 shift={9 - i}.00,0.00",
+      ]
+    }
+  })
 }
 
 test "frames that are sent together each get one answer, in order" with scenarios {

@@ -2,6 +2,7 @@
 import ./answer { Answer }
 import ./frame { Camera, Side }
 import ./motors { Limit, Motors }
+import ./pattern { Sighting }
 import ./vector { Vector }
 
 pub data Setup { camera: Camera, motors: Motors }
@@ -69,5 +70,13 @@ pub fn ready_line(setup: Setup) -> Text {
 }
 
 pub fn answer_line(id: u64, given: Answer) -> Text {
-  "NUDGE {id} {given.steps.ra} {given.steps.dec} {given.note.word}"
+  "NUDGE {id} {given.steps.ra} {given.steps.dec} {given.note.word}{quality(given)}"
 }
+
+fn quality(given: Answer) -> Text {
+  Sighting { shift, agreeing } = given.sighting else return ""
+  " stars={agreeing} shift={hundredths(shift.x)},{hundredths(shift.y)}"
+}
+
+// Adding 0 turns -0 into 0, which has no sign to print.
+fn hundredths(pixels: F64) -> Text { (pixels.round_to(2) + 0.0).to_fixed(2) }
