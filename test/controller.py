@@ -1,0 +1,58 @@
+"""What the scripts share: the built server, a controller for it, and a camera."""
+import contextlib
+import math
+import os
+import socket
+import struct
+import subprocess
+
+PORT = int(os.environ["PORT"])
+
+
+@contextlib.contextmanager
+def server():
+    command = [os.environ["PROGRAM"], "--listen", f"127.0.0.1:{PORT}"]
+    with subprocess.Popen(command, stdout=subprocess.PIPE) as process:
+        try:
+            assert process.stdout.readline().startswith(b"listening")
+            yield
+            process.terminate()
+            assert process.wait(10) == 0
+        finally:
+            process.kill()
+
+
+class Controller:
+    def __init__(self, setup):
+        self.socket = socket.create_connection(("127.0.0.1", PORT), timeout=60)
+        self.replies = self.socket.makefile()
+        self.socket.sendall(f"SETUP {setup}\n".encode())
+        assert self.replies.readline().startswith("READY")
+        self.sent = self.answered = 0
+
+    def send(self, frame):
+        self.sent += 1
+        self.socket.sendall(f"FRAME {self.sent} {len(frame)}\n".encode() + frame)
+
+    def receive(self):
+        """Returns the next answer's steps and note."""
+        self.answered += 1
+        words = self.replies.readline().split()
+        assert words[:2] == ["NUDGE", str(self.answered)], words
+        return int(words[2]), int(words[3]), words[4]
+
+    def ask(self, frame):
+        self.send(frame)
+        return self.receive()
+
+
+def add_star(light, width, x, y, peak):
+    """Adds a Moffat spot, whose wings are wider than a Gaussian's, as a real star's are."""
+    for row in range(max(int(y) - 12, 0), min(int(y) + 13, len(light) // width)):
+        for column in range(max(int(x) - 12, 0), min(int(x) + 13, width)):
+            away = math.hypot(column - x, row - y) / 3
+            light[row * width + column] += peak / (1 + away * away) ** 3
+
+
+def pack(light):
+    return struct.pack(f"<{len(light)}H", *(min(int(value), 65535) for value in light))

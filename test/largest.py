@@ -1,0 +1,67 @@
+#!/usr/bin/env python3
+"""Sends the largest frames, including the costliest that we know, and many telescopes at once."""
+import random
+import socket
+import time
+
+from controller import Controller, add_star, pack, server
+
+SIDE = 2048
+MOTORS = "saturation=60000 ra=0.1,0 dec=0,0.1 limit=20"
+
+rng = random.Random(1)
+
+
+def tiled(period, pixel):
+    rows = [pack([pixel(x % period, y) for x in range(SIDE)]) for y in range(period)]
+    return b"".join(rows[y % period] for y in range(SIDE))
+
+
+def scattered(side, count):
+    light = [1001] * (side * side)
+    for _ in range(count):
+        add_star(light, side, rng.uniform(0, side), rng.uniform(0, side), rng.uniform(300, 9000))
+    return pack(light)
+
+
+def moved_down(frame, side, rows):
+    return frame[-2 * side * rows :] + frame[: -2 * side * rows]
+
+
+def check(controller, name, frame, expected):
+    start = time.monotonic()
+    answer = controller.ask(frame)
+    print(f"{name}: {answer[2]} in {time.monotonic() - start:.3f} s")
+    assert answer == expected, (name, answer)
+
+
+crowd = scattered(SIDE, 3000)
+static = rng.randbytes(2 * SIDE * SIDE)
+spots = tiled(5, lambda x, y: 9001 if x < 3 and y < 3 else 1000)  # 167,000 stars
+mesh = tiled(16, lambda x, y: 9001 if x < 4 or y < 5 else 1000)  # one patch of 2 million pixels
+
+with server():
+    controller = Controller(f"size={SIDE}x{SIDE} {MOTORS}")
+    check(controller, "static", static, (0, 0, "too-few-stars"))
+    check(controller, "spots", spots, (0, 0, "too-few-stars"))
+    check(controller, "crowd", crowd, (0, 0, "locked"))
+    check(controller, "crowd", crowd, (0, 0, "guiding"))
+    check(controller, "spots", spots, (0, 0, "lost"))
+    check(controller, "mesh", mesh, (0, 0, "clouded"))
+    check(controller, "moved crowd", moved_down(crowd, SIDE, 90), (0, -20, "limited"))
+
+    # There are more of these than there are threads to measure them, and none may go unanswered.
+    controllers = [Controller(f"size={SIDE}x{SIDE} {MOTORS}") for _ in range(24)]
+    for each in controllers:
+        each.send(crowd)
+    for each in controllers:
+        assert each.receive() == (0, 0, "locked")
+
+    small = scattered(256, 20)
+    controllers = [Controller(f"size=256x256 {MOTORS}") for _ in range(100)]
+    for each in controllers:
+        each.send(small)
+        each.send(moved_down(small, 256, 9))
+        each.socket.shutdown(socket.SHUT_WR)  # Its frames are still owed their answers.
+    for each in controllers:
+        assert [each.receive(), each.receive()] == [(0, 0, "locked"), (0, -20, "limited")]
