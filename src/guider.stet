@@ -18,6 +18,14 @@ pub type Guider {
 pub fn Guider.new(camera: Camera, mount: Motors) -> Guider { Guider { camera, motors: mount } }
 
 pub fn Guider.answer(edit self, image: Frame) -> Answer {
+  claim result.steps.is_within(@motors.limit) and @motors.limit == old @motors.limit
+  claim if result.steps != motors.still {
+    result.sighting is some(sighting) and sighting.is_supported(@homes, centers_in(image))
+  }
+
+  // Once the stars are chosen, nothing changes where they're brought back to.
+  claim if not (old @homes).is_empty() { identical(@homes, old @homes) }
+
   if @homes.is_empty() { @lock_on(image) } else { @follow(image) }
 }
 
@@ -28,8 +36,10 @@ fn Guider.lock_on(edit self, image: Frame) -> Answer {
   Answer { note: :locked, sighting: Sighting { shift: vector.zero, agreeing: chosen.size } }
 }
 
+fn centers_in(image: Frame) -> List<Vector> { stars.find(image).map(star => star.center) }
+
 fn Guider.follow(edit self, image: Frame) -> Answer {
-  seen = stars.find(image).map(star => star.center)
+  seen = centers_in(image)
   sighting = pattern.recognize(@homes, seen, image.pixels.size, @drift.last_shift) else {
     @drift.lose_sight()
     return Answer { note: if pattern.is_quorum(seen.size, @homes.size) { :lost } else { :clouded } }

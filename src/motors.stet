@@ -14,6 +14,10 @@ pub type Limit = Int where 1 <= it <= 1_000_000
 // A movement of each motor. A negative one is backward.
 pub data Steps { ra: Int, dec: Int }
 
+pub spec fn Steps.is_within(self, limit: Int) -> Bool {
+  -limit <= @ra <= limit and -limit <= @dec <= limit
+}
+
 pub const still: Steps = Steps { ra: 0, dec: 0 }
 
 // `ra` and `dec` are how far the stars move in the image for one forward step of each motor.
@@ -36,6 +40,7 @@ pub data Correction { steps: Steps, is_limited: Bool }
 // motors are cut back alike, so that the stars still head the right way.
 pub fn Motors.correction(self, wanted: Vector) -> Correction {
   require wanted.length().is_finite()
+  claim result.steps.is_within(@limit)
 
   ra = wanted.cross(@dec) / @ra.cross(@dec)
   dec = @ra.cross(wanted) / @ra.cross(@dec)

@@ -21,9 +21,19 @@ const max_searched = 1000
 // `agreeing` of the guide stars were seen about `shift` away from their homes.
 pub data Sighting { shift: Vector, agreeing: Int }
 
+// As many stars agree as the sighting says, and they're at least three, and most of the guide
+// stars.
+pub spec fn Sighting.is_supported(self, homes: [Vector], seen: [Vector]) -> Bool {
+  @agreeing <= homes.count(home => seen.any(star => star.minus(home).distance_to(@shift) <= 1.5))
+    and @agreeing >= 3
+    and 2 * @agreeing > homes.size
+}
+
 // `homes` are where the guide stars were chosen. `seen` are the stars in a frame of `area` pixels,
 // with the brightest first. Returns none if it can't be sure of the pattern.
 pub fn recognize(homes: [Vector], seen: [Vector], area: Int, expected: Vector) -> Sighting? {
+  claim if result is some(sighting) { sighting.is_supported(homes, seen) }
+
   brightest = seen.first_items(max_searched)
   search(homes, seen, area, expected, nearby)
     else search(homes, brightest, area, expected, F64.infinity())
@@ -36,6 +46,8 @@ pub fn is_quorum(count: Int, guide_stars: Size) -> Bool {
 
 // Looks for the pattern at a shift within `reach` of `expected`.
 fn search(homes: [Vector], seen: [Vector], area: Int, expected: Vector, reach: F64) -> Sighting? {
+  claim if result is some(sighting) { sighting.is_supported(homes, seen) }
+
   shift = try best_shift(homes, seen, expected, reach)
   agreeing = homes.count(home => seen.any(star => agrees(home, star, shift)))
   is_sure = is_quorum(agreeing, homes.size)

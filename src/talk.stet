@@ -35,6 +35,9 @@ pub fn handle_connection(edit connection: listener.Connection) {
 }
 
 fn handle_request(edit connection: listener.Connection, edit session: Guider?, request: Request) {
+  claim send_line.calls.size <= 1
+  claim if succeeds { send_line returned _ }
+
   reply = match request {
     :set_up(setup) => {
       session = Guider(setup.camera, setup.motors)
