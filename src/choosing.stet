@@ -1,5 +1,6 @@
 // Decides which stars are fit to guide by.
 import ./frame { Frame }
+import ./sky { Sky }
 import ./stars { Spread, Star }
 
 const max_guide_stars = 12
@@ -24,6 +25,11 @@ const max_spread = 8.0
 
 // Returns the guide stars, with the brightest first. There may be too few to guide by.
 pub fn choose(image: Frame, saturation: u16) -> List<Star> {
+  claim every star in result { star.is_spread_out(image, Sky(image)) }
+  claim every star in result {
+    every pixel in star.pixels { image.at(pixel.x, pixel.y) < saturation }
+  }
+
   found = stars.find(image)
   var chosen = List<Star>()
   for index in 0..min(found.size, max_candidates) {

@@ -23,6 +23,10 @@ pub fn Guider.answer(edit self, image: Frame) -> Answer {
     result.sighting is some(sighting) and sighting.is_supported(@homes, centers_in(image))
   }
 
+  claim if (old @homes).is_empty() and not @homes.is_empty() {
+    identical(@homes, choosing.choose(image, @camera.saturation).map(star => star.center))
+  }
+
   // Once the stars are chosen, nothing changes where they're brought back to.
   claim if not (old @homes).is_empty() { identical(@homes, old @homes) }
 

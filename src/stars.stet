@@ -34,12 +34,29 @@ pub data Spread { long: F64, short: F64 }
 // How much one pixel counts toward a star's center and spread.
 type Sample { place: Vector, weight: F64 }
 
+// The star has several pixels, and each of them has at least four bright neighbors.
+pub spec fn Star.is_spread_out(self, image: Frame, background: Sky) -> Bool {
+  @pixels.size >= 4
+    and every pixel in @pixels { has_bright_neighbors(image, background, pixel.x, pixel.y) }
+}
+
+spec fn has_bright_neighbors(image: Frame, background: Sky, x: Int, y: Int) -> Bool {
+  around = [(-1, -1), (0, -1), (1, -1), (-1, 0), (1, 0), (-1, 1), (0, 1), (1, 1)]
+  image.has(x, y) and around.count(((dx, dy)) => is_bright(image, background, x + dx, y + dy)) >= 4
+}
+
 // Returns the stars that are wholly inside the frame, with the brightest first.
 pub fn find(image: Frame) -> List<Star> {
+  claim every star in result { star.is_spread_out(image, Sky(image)) }
+
   background = Sky(image)
   var found = List<Star>(), taken = List.filled(image.pixels.size, false)
   for y in 0..image.height {
+    invariant every star in found { star.is_spread_out(image, background) }
+
     for x in 0..image.width {
+      invariant every star in found { star.is_spread_out(image, background) }
+
       if taken[y * image.width + x] or not is_lit(image, background, x, y) { continue }
       patch = flood(image, background, Pixel { x, y }, edit taken)
       if not (min_area <= patch.size <= max_area) { continue }
@@ -60,6 +77,8 @@ fn is_bright(image: Frame, background: Sky, x: Int, y: Int) -> Bool {
 // Starlight is spread out, so it brightens most of a block. A hot pixel, a bad column or a cosmic
 // ray's track doesn't.
 fn is_lit(image: Frame, background: Sky, x: Int, y: Int) -> Bool {
+  claim if result { has_bright_neighbors(image, background, x, y) }
+
   is_bright(image, background, x, y)
     and block.count(((dx, dy)) => is_bright(image, background, x + dx, y + dy)) >= 5
 }
@@ -71,6 +90,10 @@ fn is_at_edge(image: Frame, pixel: Pixel) -> Bool {
 
 // Returns the lit pixels that are joined to `seed`, and marks them as taken.
 fn flood(image: Frame, background: Sky, seed: Pixel, edit taken: [Bool]) -> List<Pixel> {
+  claim if has_bright_neighbors(image, background, seed.x, seed.y) {
+    every pixel in result { has_bright_neighbors(image, background, pixel.x, pixel.y) }
+  }
+
   var patch: List<Pixel> = [seed], done = 0
   taken[seed.y * image.width + seed.x] = true
   while done < patch.size {
@@ -90,6 +113,8 @@ fn flood(image: Frame, background: Sky, seed: Pixel, edit taken: [Bool]) -> List
 
 // Returns none if nothing bright is left of the patch once its hot pixels are mended.
 fn measure(image: Frame, background: Sky, take patch: List<Pixel>) -> Star? {
+  claim if result is some(star) { star.pixels == old patch }
+
   var flux = 0.0, peak = 0.0, variance = 0.0, samples = List<Sample>()
   for pixel in patch {
     Pixel { x, y } = pixel
