@@ -50,7 +50,8 @@ fn is_unsaturated(star: Star, image: Frame, saturation: u16) -> Bool {
 }
 
 fn is_well_inside(star: Star, image: Frame) -> Bool {
-  margin <= star.center.x <= F64(image.width - 1) - margin
+  not star.is_cut_off
+    and margin <= star.center.x <= F64(image.width - 1) - margin
     and margin <= star.center.y <= F64(image.height - 1) - margin
 }
 

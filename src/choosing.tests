@@ -28,6 +28,13 @@ test "neither star of a close pair is chosen" {
   expect chosen_from(scene).is_empty()
 }
 
+test "a neighbor that's cut off by the edge still crowds a star" {
+  var scene = Canvas()
+  scene.add_star(Vector(12.0, 30.0))
+  scene.add_star(Vector(1.5, 30.0))
+  expect chosen_from(scene).is_empty()
+}
+
 test "a distant or a much fainter neighbor doesn't crowd a star" {
   (distance, peak, count) = each((12.5, 3000.0, 2), (10.0, 200.0, 1))
   var scene = Canvas()

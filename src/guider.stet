@@ -40,7 +40,9 @@ fn Guider.lock_on(edit self, image: Frame) -> Answer {
   Answer { note: :locked, sighting: Sighting { shift: vector.zero, agreeing: chosen.size } }
 }
 
-fn centers_in(image: Frame) -> List<Vector> { stars.find(image).map(star => star.center) }
+fn centers_in(image: Frame) -> List<Vector> {
+  stars.find(image).filter(star => not star.is_cut_off).map(star => star.center)
+}
 
 fn Guider.follow(edit self, image: Frame) -> Answer {
   seen = centers_in(image)

@@ -82,6 +82,12 @@ test "guide stars that dim or saturate are still followed" {
   expect sighting.shift.distance_to(Vector(1.0, 0.5)) < 0.1
 }
 
+test "a guide star that's cut off by the edge has no vote" {
+  var telescope = locked_telescope()
+  telescope.knock(-21.0, 0.0)
+  expect telescope.look().sighting?.agreeing == 5
+}
+
 type Visible = Int where 0 <= it <= 6
 
 test "any night keeps to the limit, and to the quorum" (night: [(i8, i8, Visible); 6]) {

@@ -26,6 +26,8 @@ pub data Star {
   peak: F64,   // the light above the sky in its brightest pixel, even if that's hot
   noise: F64,  // what the sky's noise adds to `flux`, as a standard deviation
   spread: Spread,
+  // whether it runs over the frame's edge, so that it seems further in than it is
+  is_cut_off: Bool,
 }
 
 // The standard deviations of a star's light, along its longest and its shortest direction.
@@ -45,7 +47,7 @@ spec fn has_bright_neighbors(image: Frame, background: Sky, x: Int, y: Int) -> B
   image.has(x, y) and around.count(((dx, dy)) => is_bright(image, background, x + dx, y + dy)) >= 4
 }
 
-// Returns the stars that are wholly inside the frame, with the brightest first.
+// Returns the frame's stars, with the brightest first.
 pub fn find(image: Frame) -> List<Star> {
   claim every star in result { star.is_spread_out(image, Sky(image)) }
 
@@ -58,10 +60,11 @@ pub fn find(image: Frame) -> List<Star> {
       invariant every star in found { star.is_spread_out(image, background) }
 
       if taken[y * image.width + x] or not is_lit(image, background, x, y) { continue }
-      patch = flood(image, background, Pixel { x, y }, edit taken)
+      var patch = flood(image, background, Pixel { x, y }, edit taken)
+      is_cut_off = patch.any(pixel => is_at_edge(image, pixel))
+      patch.retain(pixel => not is_at_edge(image, pixel))
       if not (min_area <= patch.size <= max_area) { continue }
-      if patch.any(pixel => is_at_edge(image, pixel)) { continue }
-      if measure(image, background, patch) is some(star) { found.push(star) }
+      if measure(image, background, patch, is_cut_off) is some(star) { found.push(star) }
     }
   }
 
@@ -83,7 +86,7 @@ fn is_lit(image: Frame, background: Sky, x: Int, y: Int) -> Bool {
     and block.count(((dx, dy)) => is_bright(image, background, x + dx, y + dy)) >= 5
 }
 
-// A star that's cut off by the edge would seem to be further in than it is.
+// A pixel at the edge can't be measured, since it lacks the neighbors that show whether it's hot.
 fn is_at_edge(image: Frame, pixel: Pixel) -> Bool {
   not (0 < pixel.x < image.width - 1 and 0 < pixel.y < image.height - 1)
 }
@@ -112,7 +115,7 @@ fn flood(image: Frame, background: Sky, seed: Pixel, edit taken: [Bool]) -> List
 }
 
 // Returns none if nothing bright is left of the patch once its hot pixels are mended.
-fn measure(image: Frame, background: Sky, take patch: List<Pixel>) -> Star? {
+fn measure(image: Frame, background: Sky, take patch: List<Pixel>, is_cut_off: Bool) -> Star? {
   claim if result is some(star) { star.pixels == old patch }
 
   var flux = 0.0, peak = 0.0, variance = 0.0, samples = List<Sample>()
@@ -135,7 +138,7 @@ fn measure(image: Frame, background: Sky, take patch: List<Pixel>) -> Star? {
   center =
     Vector(weighted_mean(samples, place => place.x), weighted_mean(samples, place => place.y))
   spread = spread_of(samples, center)
-  Star { center, pixels: patch, flux, peak, noise: variance.sqrt(), spread }
+  Star { center, pixels: patch, flux, peak, noise: variance.sqrt(), spread, is_cut_off }
 }
 
 fn spread_of(samples: [Sample], center: Vector) -> Spread {
