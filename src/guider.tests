@@ -1,3 +1,4 @@
+import random
 import ./canvas { field, starry }
 
 // A telescope that obeys its guider. Its camera is at an angle to its motors, and has hot pixels.
@@ -98,4 +99,19 @@ test "any night keeps to the limit, and to the quorum" (night: [(i8, i8, Visible
     expect steps.ra.abs() <= 20 and steps.dec.abs() <= 20
     if visible <= 3 { expect steps == motors.still }
   }
+}
+
+test "any jumble of pixels, of any shape, is answered without moving" (seed: u16) {
+  var rng = random.new(seed)
+  camera = Camera { width: rng.between(16, 70), height: rng.between(16, 70), saturation: 65535 }
+  density = rng.float()
+  pixels = List.filled_by(camera.width * camera.height, _ => if rng.chance(density) {
+    u16(rng.below(65536))
+  } else {
+    u16(0)
+  })
+
+  image = Frame { width: camera.width, height: camera.height, pixels }
+  var fresh = Guider(camera, Telescope().guider.motors)
+  for _ in 0..2 { expect fresh.answer(image).steps == motors.still }
 }
