@@ -9,6 +9,9 @@ SPEC.md is a brief, so these are our decisions until the owner says otherwise.
 - **Should the guide stars outlive a dropped connection?** They don't. A new connection chooses its
   own, and holds them where it finds them.
 - **Is the limit for each motor, or for both together?** For each motor, in each answer.
+- **Does the controller make every movement, as it described?** We assume so, by the next frame or the
+  one after. A stuck motor is asked for more and more, up to the limit, and one that's described
+  backward drives the stars away until they're lost. Both show as a run of `limited` answers.
 
 ## Rules that must always hold
 1. Every frame that I send gets exactly one answer, in the order I sent them.
@@ -18,3 +21,17 @@ SPEC.md is a brief, so these are our decisions until the owner says otherwise.
 5. The stars are brought back to where they were chosen, even after they've been lost, and other
    stars aren't mistaken for them.
 6. The telescope follows real drift, and doesn't chase the shimmer of the air.
+
+## Other rules that a user would notice
+- Guide stars come from the first frame that has three good ones, among its 500 brightest stars.
+- A guide star is round, at least 8 pixels from the edge, and 15 times as bright as its noise.
+- A star is crowded if another with a tenth of its light is within 12 pixels. A companion that blends
+  into it only counts if it makes the star look oval.
+- A star less than about 1.5 pixels wide looks like a hot pixel, so such a camera needs defocusing.
+- A guide star that later saturates is still followed. One that the edge cuts off has no vote.
+- A match is refused if another shift fits as well, or if unrelated stars would give one more than
+  once in a thousand frames. So a few guide stars in a dense field may be reported as lost.
+- A large error is corrected by about half in each answer, and a small one by about a quarter.
+- When the limit applies, both motors are cut back alike, so the correction keeps its direction.
+- The drift's rate is learned for each frame and not each second, so frames should be evenly spaced.
+- A frame of the wrong size is skipped, and the guide stars are kept.

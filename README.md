@@ -1,3 +1,99 @@
 # Star Frames to Nudges
 
-A TCP server that turns a guide camera's frames into small telescope corrections.
+A TCP server that turns a guide camera's frames into small telescope corrections. It chooses up to
+twelve isolated, unsaturated stars and holds them where it found them. It ignores hot pixels,
+discounts the air's shimmer, keeps still under cloud, and knows lost stars again by their spacing.
+
+## Running it
+
+```sh
+stet build
+tmp/main --listen 127.0.0.1:7624
+```
+
+Each connection is one telescope. There's no sign-in or encryption, so listen on a network that you
+trust. This controller shows it three stars, which then move a pixel to the right and cloud over:
+
+```python
+import math, socket, struct
+
+def frame(drift, peak):
+    def pixel(x, y):
+        stars = [(14, 12), (48, 20), (30, 35)]
+        return 500 + sum(peak * math.exp(-math.dist((x - drift, y), s) ** 2 / 4) for s in stars)
+    return b"".join(struct.pack("<H", int(pixel(x, y))) for y in range(48) for x in range(64))
+
+link = socket.create_connection(("127.0.0.1", 7624))
+replies = link.makefile()
+link.sendall(b"SETUP size=64x48 saturation=60000 ra=0.1,0 dec=0,0.1 limit=20\n")
+print(replies.readline(), end="")
+for number, pixels in enumerate([frame(0, 3000), frame(1, 3000), frame(1, 0)]):
+    link.sendall(b"FRAME %d %d\n" % (number, len(pixels)) + pixels)
+    print(replies.readline(), end="")
+```
+
+```text
+READY bytes=6144 limit=20
+NUDGE 0 0 0 locked stars=3 shift=0.00,0.00
+NUDGE 1 -4 0 guiding stars=3 shift=1.00,0.00
+NUDGE 2 0 0 clouded
+```
+
+A frame of 256 by 256 pixels takes about 4 ms, and one of 2048 by 2048 with 3,000 stars about 0.4 s.
+
+## The protocol
+
+A line ends in LF or CR LF, and holds at most 256 bytes.
+
+**`SETUP size=WxH saturation=N ra=X,Y dec=X,Y limit=N`** describes the telescope, in that order.
+
+| Field | Meaning |
+|-|-|
+| `size` | A frame's width and height, each from 16 to 2048 pixels. |
+| `saturation` | The value at which a pixel is full, from 1 to 65535. |
+| `ra`, `dec` | How far the *stars* move in the image for one forward step of that motor. X runs along a row, and Y from one row to the next. A step is 0.0001 to 100 pixels long, and the two axes are at least 20 degrees apart. |
+| `limit` | The most steps that one answer may ask of each motor, from 1 to 1000000. |
+
+The reply is `READY bytes=N limit=N`, with the size of a frame, or `ERROR`, a code and a reason.
+Either way the old setup and its stars are forgotten, so send SETUP again after each slew.
+
+**`FRAME id bytes`** is followed by that many bytes. They're the pixels, row by row, in 16 bits each
+with the low byte first. The id is any unsigned 64-bit number. The reply is
+**`NUDGE id ra dec note`**: move each motor by that many steps, backward if it's negative.
+
+| Note | Meaning | Steps |
+|-|-|-|
+| `locked` | The guide stars were chosen from this frame. | none |
+| `guiding` | Enough of them agree on a shift. | a correction |
+| `recovered` | They agree again, after being clouded or lost. | a correction |
+| `limited` | They agree, and the correction was cut to the limit. | a correction |
+| `clouded` | Too few stars can be seen. | none |
+| `lost` | There are enough stars, but it can't be sure of the pattern. | none |
+| `too-few-stars` | There aren't three good stars to choose yet. | none |
+| `wrong-size` | The frame isn't the size that was set up. | none |
+| `no-setup` | The connection has no accepted SETUP. | none |
+
+The first four are followed by `stars=N shift=X,Y`: how many guide stars agree, and how many pixels
+they are from where they were chosen.
+
+Any other line gets `ERROR bad-command`, and a server with no room says `ERROR full`. Both close the
+connection, and so does silence for 15 minutes, or for a minute in the middle of a request.
+
+## What's proved, and what's tested
+
+Proved, for every frame that the guider answers:
+- Each motor's steps are whole, and within the limit of its setup.
+- No movement is ordered unless at least three guide stars, and more than half of them, each have a
+  found star within 1.5 pixels of where one shared shift puts them.
+- A guide star is never a single pixel. It's chosen with at least four pixels, none of them saturated,
+  and each has at least four bright neighbors. Judging what's bright against the sky is only tested.
+- Once the stars are chosen, no frame changes the places that they're held at.
+
+It's also proved that handling a request sends at most one reply, and sends one unless it fails or
+panics, which ends the connection.
+
+The rest is only tested, on simulated frames and never yet on a real camera's:
+- reading requests, and writing each answer with the right id and steps, in order
+- finding stars, measuring their centers, and passing over crowded ones
+- recognizing the pattern, and not mistaking other stars for it
+- that corrections bring the stars home, and pass on less than half of the shimmer

@@ -5,7 +5,7 @@ pub const bytes_per_pixel = 2
 
 pub type Side = Int where 16 <= it <= max_side
 
-// A pixel at or above `saturation` is too full to measure.
+// A pixel at or above `saturation` is full, and its star isn't chosen.
 pub data Camera { width: Side, height: Side, saturation: u16 }
 
 pub fn Camera.frame_bytes(self) -> Size { @width * @height * bytes_per_pixel }
