@@ -57,8 +57,6 @@ pub fn find(image: Frame) -> List<Star> {
     invariant every star in found { star.is_spread_out(image, background) }
 
     for x in 0..image.width {
-      invariant every star in found { star.is_spread_out(image, background) }
-
       if taken[y * image.width + x] or not is_lit(image, background, x, y) { continue }
       var patch = flood(image, background, Pixel { x, y }, edit taken)
       is_cut_off = patch.any(pixel => is_at_edge(image, pixel))
