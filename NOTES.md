@@ -11,7 +11,7 @@ SPEC.md is a brief, so these are our decisions until the owner says otherwise.
 - **Is the limit for each motor, or for both together?** For each motor, in each answer.
 - **Does the controller make every movement, as it described?** We assume so, by the next frame or the
   one after. A stuck motor is asked for more and more, up to the limit, and one that's described
-  backward drives the stars away until they're lost. Both show as a run of `limited` answers.
+  backward drives the stars away until they're lost. Neither has a note of its own.
 
 ## Rules that must always hold
 1. Every frame that I send gets exactly one answer, in the order I sent them.
