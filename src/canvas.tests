@@ -29,6 +29,16 @@ pub fn Canvas.add_star(edit self, center: Vector, peak: F64 = 3000.0, blur: F64 
   }
 }
 
+// Pixels that are anything from barely warm to full. One in the corner is always full.
+pub fn Canvas.add_hot_pixels(edit self, seed: Int) {
+  var rng = random.new(-seed)
+  @add_pixel(2, 2, 100_000.0)
+  for _ in 0..40 {
+    heat = 30.0 * 3000.0.pow(rng.float() * rng.float())
+    @add_pixel(rng.below(camera.width), rng.below(camera.height), heat)
+  }
+}
+
 // Light that grows by `slope` with each pixel, as it does toward the moon.
 pub fn Canvas.add_glow(edit self, slope: Vector) {
   for y in 0..camera.height {
@@ -39,6 +49,42 @@ pub fn Canvas.add_glow(edit self, slope: Vector) {
 pub fn Canvas.expose(self, seed: Int = 1, noise: F64 = 10.0) -> Frame {
   var rng = random.new(seed)
   pixels = @light.map(light => u16((light + noise * rng.normal()).round().to_int_clamped(0, 65535)))
+  Frame { width: camera.width, height: camera.height, pixels }
+}
+
+// The ways in which real cameras differ from `expose`.
+pub type Sensor =
+  | even     // the same noise everywhere
+  | silent   // no noise at all
+  | photons  // more noise where there's more light
+  | shifted  // 8 quiet bits in the high byte, except that a full pixel reads 65535
+  | scaled   // 8 quiet bits, stretched to fill 16
+  | rows     // each row has an offset of its own
+  | columns  // and here each column does
+  | mosaic   // color filters, which pass different shares of the light
+  | smeared  // each pixel shares its noise with the next
+
+pub fn Canvas.expose_on(self, sensor: Sensor, seed: Int) -> Frame {
+  var rng = random.new(seed)
+  bands = List.filled_by(max(camera.width, camera.height), _ => 15.0 * rng.normal())
+  noise = List.filled_by(@light.size + 1, _ => 10.0 * rng.normal())
+  pixels = List.filled_by(@light.size, i => {
+    (x, y, light) = (i % camera.width, i / camera.width, @light[i])
+    value = match sensor {
+      :even => light + noise[i]
+      :silent => light
+      :photons => light + noise[i] * (light / 1000.0).sqrt()
+      :shifted => ((light + noise[i]) / 30.0).round() * 256.0
+      :scaled => ((light + noise[i]) / 30.0).round() * 257.0
+      :rows => light + noise[i] + bands[y]
+      :columns => light + noise[i] + bands[x]
+      :mosaic => light * [1.0, 0.9, 0.7][x % 2 + y % 2] + noise[i]
+      :smeared => light + 0.7 * (noise[i] + noise[i + 1])
+    }
+
+    u16(value.round().to_int_clamped(0, 65535))
+  })
+
   Frame { width: camera.width, height: camera.height, pixels }
 }
 

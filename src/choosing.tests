@@ -1,4 +1,4 @@
-import ./canvas { Canvas }
+import ./canvas { Canvas, Sensor, field, starry }
 import ./vector { Vector }
 
 const middle = Vector(48.2, 30.4)
@@ -72,4 +72,24 @@ test "the brightest twelve are chosen" {
   chosen = chosen_from(scene)
   expect chosen.size == 12
   for i, star in chosen { expect star.center.distance_to(centers[i]) < 0.05 }
+}
+
+test "no sensor's noise or hot pixels are chosen" {
+  sensor = each(Sensor.all)
+  for seed in 1..=10 {
+    var scene = Canvas()
+    scene.add_hot_pixels(seed)
+    expect choose(scene.expose_on(sensor, seed), 60000).size == 0
+  }
+}
+
+test "every sensor's stars are chosen, from among its hot pixels" {
+  (sensor, seed) = (each(Sensor.all), each(1..=3))
+  var scene = starry(field)
+  scene.add_hot_pixels(seed)
+  chosen = choose(scene.expose_on(sensor, seed), 60000)
+  expect chosen.size >= 5  // A hot pixel may spoil one.
+  for star in chosen {
+    expect field.any(place => place.distance_to(star.center) < 0.25)
+  }
 }

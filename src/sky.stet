@@ -8,6 +8,9 @@ const tile_side = 32
 // The median gap between two samples of Gaussian noise, in standard deviations.
 const median_gap = 0.954
 
+// One count of an 8-bit sensor.
+const max_count_size = 65535 / 255
+
 type Tile { level: F64, noise: F64 }
 
 // How one side of the frame is cut into tiles. It takes two to show a slope.
@@ -52,11 +55,18 @@ pub fn Sky.new(image: Frame) -> Sky {
   Sky { across, down, tiles }
 }
 
-// What one count of the sensor adds to a pixel. Cameras of 8 to 14 bits often leave the low bits 0.
+// What one count of the sensor adds to a pixel, since cameras of 8 to 14 bits stretch theirs to 16.
+// It's the smallest step between two pixels. Unused low bits would be a poor sign, as one full
+// pixel sets them all.
 fn count_size(image: Frame) -> Int {
-  var used_bits: u16 = 0x100
-  for pixel in image.pixels { used_bits |= pixel }
-  Int(used_bits).gcd(0x100)
+  var smallest = max_count_size
+  for i in 1..image.pixels.size {
+    step = (Int(image.pixels[i]) - image.pixels[i - 1]).abs()
+    if 0 < step < smallest { smallest = step }
+    if smallest == 1 { break }
+  }
+
+  smallest
 }
 
 // What the pixel would read with no star on it.

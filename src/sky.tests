@@ -20,7 +20,9 @@ test "a moonlit slope is followed into the corners" {
 }
 
 test "the noise is never less than one count of the sensor" {
-  (value, count) = each((1001, 1.0), (63 * 16, 16.0), (0, 256.0))
-  image = Frame { width: 16, height: 17, pixels: List.filled(16 * 17, u16(value)) }
-  expect Sky(image).noise(15, 16) == count
+  (value, count) = each((1001, 1), (63 * 16, 16), (0, 256), (4 * 257, 257))
+  var pixels = List.filled(16 * 17, u16(value))
+  pixels[20] = u16(value + count)
+  if each(false, true) { pixels[40] = 65535 }
+  expect Sky(Frame { width: 16, height: 17, pixels }).noise(15, 16) == F64(count)
 }
