@@ -57,6 +57,8 @@ pub type Sensor =
   | even     // the same noise everywhere
   | silent   // no noise at all
   | photons  // more noise where there's more light
+  | clipped  // black is set above the sky, so most pixels read 0
+  | crushed  // and here nine in ten do
   | shifted  // 8 quiet bits in the high byte, except that a full pixel reads 65535
   | scaled   // 8 quiet bits, stretched to fill 16
   | rows     // each row has an offset of its own
@@ -74,6 +76,8 @@ pub fn Canvas.expose_on(self, sensor: Sensor, seed: Int) -> Frame {
       :even => light + noise[i]
       :silent => light
       :photons => light + noise[i] * (light / 1000.0).sqrt()
+      :clipped => light + noise[i] - 1007.0
+      :crushed => (light + noise[i] - 1012.0) * 9.0
       :shifted => ((light + noise[i]) / 30.0).round() * 256.0
       :scaled => ((light + noise[i]) / 30.0).round() * 257.0
       :rows => light + noise[i] + bands[y]

@@ -8,6 +8,9 @@ const tile_side = 32
 // The median gap between two samples of Gaussian noise, in standard deviations.
 const median_gap = 0.954
 
+// Up to one pixel in this many may be hot, or on a star's ridge. More spikes than that are noise.
+const pixels_per_spike = 25
+
 // One count of an 8-bit sensor.
 const max_count_size = 65535 / 255
 
@@ -18,7 +21,12 @@ type Axis { pixels: Int, tiles: Int }
 
 fn Axis.new(pixels: Int) -> Axis { Axis { pixels, tiles: max(2, pixels / tile_side) } }
 
-fn Axis.start_of(self, tile: Int) -> Int { tile * @pixels / @tiles }
+// The columns or the rows of one tile.
+type Span { start: Int, end: Int }
+
+fn Axis.span(self, tile: Int) -> Span {
+  Span { start: tile * @pixels / @tiles, end: (tile + 1) * @pixels / @tiles }
+}
 
 // The first of the two tiles that are nearest to a pixel, and how far the pixel is from its center
 // toward the other's. At the frame's edges that's below 0 or above 1, so that a slope carries on.
@@ -37,22 +45,49 @@ pub fn Sky.new(image: Frame) -> Sky {
   var tiles = List<Tile>()
   for row in 0..down.tiles {
     for column in 0..across.tiles {
-      // The noise comes from the gaps between neighbors, which a slope hardly changes.
-      var levels = List<Int>(), gaps = List<Int>()
-      left = across.start_of(column)
-      for y in down.start_of(row)..down.start_of(row + 1) {
-        for x in left..across.start_of(column + 1) {
-          levels.push(image.at(x, y))
-          if x > left { gaps.push((image.at(x, y) - image.at(x - 1, y)).abs()) }
-        }
-      }
-
-      noise = max(F64(median(gaps)) / median_gap, least_noise)
-      tiles.push(Tile { level: F64(median(levels)), noise })
+      tiles.push(measure_tile(image, across.span(column), down.span(row), least_noise))
     }
   }
 
   Sky { across, down, tiles }
+}
+
+fn measure_tile(image: Frame, columns: Span, rows: Span, least_noise: F64) -> Tile {
+  // The noise comes from the gaps between neighbors, which a slope hardly changes.
+  var levels = List<Int>(), gaps = List<Int>()
+  for y in rows.start..rows.end {
+    for x in columns.start..columns.end {
+      levels.push(image.at(x, y))
+      if x > columns.start { gaps.push((image.at(x, y) - image.at(x - 1, y)).abs()) }
+    }
+  }
+
+  darkest = levels.min()
+  level = median(levels)
+  var noise = max(F64(median(gaps)) / median_gap, least_noise)
+
+  // If the camera's black is above the sky, most gaps are 0, and only the noise's tips show.
+  if darkest == level {
+    noise = max(noise, F64(speckle_height(image, columns, rows)))
+  }
+
+  Tile { level: F64(level), noise }
+}
+
+// How far the noise's tips stand above the pixels on both sides of them.
+fn speckle_height(image: Frame, columns: Span, rows: Span) -> Int {
+  var heights = List<Int>()
+  for y in rows.start..rows.end {
+    for x in columns.start + 1..columns.end - 1 {
+      height = image.at(x, y) - max(image.at(x - 1, y), image.at(x + 1, y))
+      if height > 0 { heights.push(height) }
+    }
+  }
+
+  ignored = (rows.end - rows.start) * (columns.end - columns.start) / pixels_per_spike
+  if heights.size <= ignored { return 0 }
+  heights.sort()
+  heights[heights.size - 1 - ignored]
 }
 
 // What one count of the sensor adds to a pixel, since cameras of 8 to 14 bits stretch theirs to 16.

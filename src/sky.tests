@@ -26,3 +26,15 @@ test "the noise is never less than one count of the sensor" {
   if each(false, true) { pixels[40] = 65535 }
   expect Sky(Frame { width: 16, height: 17, pixels }).noise(15, 16) == F64(count)
 }
+
+test "a sky that's clipped to black still has noise" {
+  background = Sky(Canvas(each(-3.0, -7.0)).expose())
+  expect 5.0 <= background.noise(each(0, 48, 95), each(0, 63)) <= 15.0
+}
+
+test "stars and hot pixels on a black sky aren't noise" {
+  var scene = Canvas(0.0)
+  for place in canvas.field { scene.add_star(place) }
+  scene.add_hot_pixels(1)
+  expect Sky(scene.expose(noise: 0.0)).noise(each(0, 48, 95), each(0, 63)) == 1.0
+}
