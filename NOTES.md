@@ -25,6 +25,7 @@ SPEC.md is a brief, so these are our decisions until the owner says otherwise.
 ## Other rules that a user would notice
 - Guide stars come from the first frame that has three good ones, among its 500 brightest stars.
 - A guide star is round, at least 8 pixels from the edge, and 15 times as bright as its noise.
+- It also has to stand well above the pixels 8 away from it, so a faint, soft star is passed over.
 - A star is crowded if another with a tenth of its light is within 12 pixels. A companion that blends
   into it only counts if it makes the star look oval.
 - A star less than about 1.5 pixels wide looks like a hot pixel, so such a camera needs defocusing.

@@ -46,6 +46,28 @@ pub fn Canvas.add_glow(edit self, slope: Vector) {
   }
 }
 
+// Light that isn't from stars. The sky's tiles can only follow the first two exactly.
+pub type Backdrop = flat | moonlit | vignetted | amplifier_glow | cloud_edge | nebula
+
+pub fn Canvas.add_backdrop(edit self, backdrop: Backdrop, peak: F64) {
+  for row in 0..camera.height {
+    for column in 0..camera.width {
+      (x, y) = (F64(column), F64(row))
+      off_center = (x - 48.0).hypot(y - 32.0)
+      share = match backdrop {
+        :flat => 0.0
+        :moonlit => (x + y) / 160.0
+        :vignetted => 1.0 - (off_center / 58.0).powi(2)
+        :amplifier_glow => (-x.hypot(y - 20.0) / 20.0).exp()
+        :cloud_edge => 1.0 / (1.0 + ((x - y - 10.0) / 3.0).exp())
+        :nebula => (-(off_center / 16.0).powi(2)).exp()
+      }
+
+      @add_pixel(column, row, peak * share)
+    }
+  }
+}
+
 pub fn Canvas.expose(self, seed: Int = 1, noise: F64 = 10.0) -> Frame {
   var rng = random.new(seed)
   pixels = @light.map(light => u16((light + noise * rng.normal()).round().to_int_clamped(0, 65535)))

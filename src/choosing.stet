@@ -1,4 +1,5 @@
 // Decides which stars are fit to guide by.
+import ./contrast
 import ./frame { Frame }
 import ./sky { Sky }
 import ./stars { Spread, Star }
@@ -38,6 +39,7 @@ pub fn choose(image: Frame, saturation: u16) -> List<Star> {
     is_fit = is_unsaturated(star, image, saturation)
       and is_well_inside(star, image)
       and is_starlike(star)
+      and contrast.stands_out(image, star.center)
       and is_isolated(found, index)
     if is_fit { chosen.push(star) }
   }

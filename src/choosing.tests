@@ -1,4 +1,4 @@
-import ./canvas { Canvas, Sensor, field, starry }
+import ./canvas { Backdrop, Canvas, Sensor, field, starry }
 import ./vector { Vector }
 
 const middle = Vector(48.2, 30.4)
@@ -74,22 +74,48 @@ test "the brightest twelve are chosen" {
   for i, star in chosen { expect star.center.distance_to(centers[i]) < 0.05 }
 }
 
-test "no sensor's noise or hot pixels are chosen" {
-  sensor = each(Sensor.all)
+test "nothing is chosen from a starless sky, whatever its glow, its sensor and its hot pixels" {
+  (sensor, backdrop) = (each(Sensor.all), each(Backdrop.all))
   for seed in 1..=10 {
     var scene = Canvas()
+    scene.add_backdrop(backdrop, 10.0 * F64(seed * seed))
     scene.add_hot_pixels(seed)
     expect choose(scene.expose_on(sensor, seed), 60000).size == 0
   }
 }
 
-test "every sensor's stars are chosen, from among its hot pixels" {
-  (sensor, seed) = (each(Sensor.all), each(1..=3))
+test "stars are chosen through every glow and sensor, from among hot pixels" {
+  (sensor, backdrop, seed) = (each(Sensor.all), each(Backdrop.all), each(1..=3))
   var scene = starry(field)
+  scene.add_backdrop(backdrop, if sensor == :silent { 4.0 } else { 40.0 })
   scene.add_hot_pixels(seed)
   chosen = choose(scene.expose_on(sensor, seed), 60000)
-  expect chosen.size >= 5  // A hot pixel may spoil one.
+
+  // A hot pixel may spoil one star. The nebula may join the two that are in it, or pull on one.
+  (fewest, error) = if backdrop == :nebula { (4, 0.5) } else { (5, 0.25) }
+  expect chosen.size >= fewest
   for star in chosen {
-    expect field.any(place => place.distance_to(star.center) < 0.25)
+    expect field.any(place => place.distance_to(star.center) < error)
   }
+}
+
+// The wisp makes the pixel's neighbors bright, and a pixel that's only warm isn't mended.
+test "a warm pixel on a wisp of cloud isn't chosen" {
+  (level, side, wisp) = (each(200.0, 30000.0), each(3, 4, 6), each(25.0, 35.0))
+  for seed in 1..=20 {
+    var scene = Canvas(level)
+    for i in 0..side * side { scene.add_pixel(47 + i % side, 29 + i / side, wisp) }
+    scene.add_pixel(48, 30, 15.0 * F64(seed))
+
+    // The widest wisp can pass for a faint star by itself, though not at the pixel.
+    chosen = choose(scene.expose(seed), 60000)
+    expect chosen.all(star => side == 6 and star.center.distance_to(Vector(48.0, 30.0)) > 1.5)
+  }
+}
+
+test "nor is it on a sensor so quiet that the wisp stands out" {
+  var scene = Canvas()
+  for i in 0..16 { scene.add_pixel(47 + i % 4, 29 + i / 4, 4.0) }
+  scene.add_pixel(48, 30, F64(each(14..30)))
+  expect choose(scene.expose(noise: 0.2), 60000).size == 0
 }
