@@ -21,12 +21,22 @@ const max_searched = 1000
 // `agreeing` of the guide stars were seen about `shift` away from their homes.
 pub data Sighting { shift: Vector, agreeing: Int }
 
-// As many stars agree as the sighting says, and they're at least three, and most of the guide
-// stars.
+// As many guide stars agree as the sighting says, on the word of as many stars in the frame.
+// They're at least three, and most of the guide stars.
 pub spec fn Sighting.is_supported(self, homes: [Vector], seen: [Vector]) -> Bool {
-  @agreeing <= homes.count(home => seen.any(star => star.minus(home).distance_to(@shift) <= 1.5))
+  @agreeing <= homes.count(home => seen.any(star => is_own_star(star, home, homes, @shift)))
+    and @agreeing <= seen.count(star => homes.any(home => fits(star, home, @shift)))
     and @agreeing >= 3
     and 2 * @agreeing > homes.size
+}
+
+spec fn fits(star: Vector, home: Vector, shift: Vector) -> Bool {
+  star.minus(home).distance_to(shift) <= 1.5
+}
+
+// The star fits this guide star, and no other.
+spec fn is_own_star(star: Vector, home: Vector, homes: [Vector], shift: Vector) -> Bool {
+  fits(star, home, shift) and homes.count(other => fits(star, other, shift)) == 1
 }
 
 // `homes` are where the guide stars were chosen. `seen` are the stars in a frame of `area` pixels,
@@ -49,10 +59,33 @@ fn search(homes: [Vector], seen: [Vector], area: Int, expected: Vector, reach: F
   claim if result is some(sighting) { sighting.is_supported(homes, seen) }
 
   shift = try best_shift(homes, seen, expected, reach)
-  agreeing = homes.count(home => seen.any(star => agrees(home, star, shift)))
+  agreeing = homes.count(home => seen.any(star => votes_for(home, star, homes, shift)))
+  proof no_more_votes_than_stars(homes, seen, shift)
   is_sure = is_quorum(agreeing, homes.size)
     and coincidences(agreeing, homes.size, seen.size, area, reach) <= max_coincidence
   if is_sure { Sighting { shift, agreeing } } else { none }
+}
+
+// A star that could be either of two guide stars votes for neither.
+fn votes_for(home: Vector, star: Vector, homes: [Vector], shift: Vector) -> Bool {
+  claim result == is_own_star(star, home, homes, shift)
+
+  agrees(home, star, shift) and homes.count(other => agrees(other, star, shift)) == 1
+}
+
+proof fn no_more_votes_than_stars(homes: [Vector], seen: [Vector], shift: Vector) {
+  claim homes.count(home => seen.any(star => is_own_star(star, home, homes, shift)))
+    <= seen.count(star => homes.any(home => fits(star, home, shift)))
+
+  if seen.last() is some(last) {
+    rest = seen[..seen.size - 1]
+    no_more_votes_than_stars(homes, rest, shift)
+    prove homes.count(home => is_own_star(last, home, homes, shift))
+      <= if homes.any(home => fits(last, home, shift)) { 1 } else { 0 }
+    prove homes.count(home => seen.any(star => is_own_star(star, home, homes, shift)))
+      <= homes.count(home => rest.any(star => is_own_star(star, home, homes, shift)))
+        + homes.count(home => is_own_star(last, home, homes, shift))
+  }
 }
 
 fn agrees(home: Vector, star: Vector, shift: Vector) -> Bool {

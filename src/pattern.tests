@@ -62,3 +62,14 @@ test "a crowd of unrelated stars isn't mistaken for the pattern" {
     expect look_for(homes, seen) is none
   }
 }
+
+test "one star can't vote for several guide stars" {
+  gap = each(0.0, 0.5)
+  huddle = [Vector(40.0, 30.0), Vector(40.0 + gap, 30.0), Vector(40.0, 30.0 + gap)]
+  expect look_for(huddle, [Vector(41.0, 30.0)]) is none
+  expect look_for(huddle[..2] + [field[0]], [huddle[0], field[0]]) is none
+}
+
+test "nor can several stars make one guide star count twice" {
+  expect look_for(field[..3], field[..2] + shifted(field[..2], Vector(0.5, 0.0))) is none
+}
