@@ -26,6 +26,8 @@ const max_spread = 8.0
 
 // Returns the guide stars, with the brightest first. There may be too few to guide by.
 pub fn choose(image: Frame, saturation: u16) -> List<Star> {
+  claim never panics
+  claim terminates
   claim every star in result { star.is_spread_out(image, Sky(image)) }
   claim every star in result {
     every pixel in star.pixels { image.at(pixel.x, pixel.y) < saturation }
@@ -48,6 +50,8 @@ pub fn choose(image: Frame, saturation: u16) -> List<Star> {
 }
 
 fn is_unsaturated(star: Star, image: Frame, saturation: u16) -> Bool {
+  proved require every pixel in star.pixels { image.has(pixel.x, pixel.y) }
+
   star.pixels.all(pixel => image.at(pixel.x, pixel.y) < saturation)
 }
 
@@ -66,6 +70,8 @@ fn is_starlike(star: Star) -> Bool {
 }
 
 fn is_isolated(found: [Star], index: Int) -> Bool {
+  require 0 <= index < found.size
+
   star = found[index]
   for other_index, other in found {
     is_crowding =

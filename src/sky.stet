@@ -1,6 +1,6 @@
 // The background of a frame. It's measured in tiles, since moonlight and cloud make it uneven.
 import ./averages { median }
-import ./frame { Frame }
+import ./frame { Frame, Side }
 
 // A tile is much larger than a star, so most of its pixels are sky.
 const tile_side = 32
@@ -17,14 +17,17 @@ const max_count_size = 65535 / 255
 type Tile { level: F64, noise: F64 }
 
 // How one side of the frame is cut into tiles. It takes two to show a slope.
-type Axis { pixels: Int, tiles: Int }
+type Axis { pixels: Side, tiles: Int } where 2 <= tiles <= pixels / 8
 
-fn Axis.new(pixels: Int) -> Axis { Axis { pixels, tiles: max(2, pixels / tile_side) } }
+fn Axis.new(pixels: Side) -> Axis { Axis { pixels, tiles: max(2, pixels / tile_side) } }
 
 // The columns or the rows of one tile.
 type Span { start: Int, end: Int }
 
 fn Axis.span(self, tile: Int) -> Span {
+  require 0 <= tile < @tiles
+  claim 0 <= result.start and result.start + 8 <= result.end <= @pixels
+
   Span { start: tile * @pixels / @tiles, end: (tile + 1) * @pixels / @tiles }
 }
 
@@ -37,8 +40,15 @@ fn Axis.locate(self, pixel: Int) -> (Int, F64) {
 }
 
 pub type Sky { across: Axis, down: Axis, tiles: List<Tile> }
+  where tiles.size == across.tiles * down.tiles
+
+pub fn Sky.is_size_of(self, image: Frame) -> Bool {
+  @across.pixels == image.width and @down.pixels == image.height
+}
 
 pub fn Sky.new(image: Frame) -> Sky {
+  claim result.is_size_of(image)
+
   across = Axis(image.width)
   down = Axis(image.height)
   least_noise = F64(count_size(image))
@@ -115,6 +125,8 @@ pub fn Sky.level(self, x: Int, y: Int) -> F64 {
 
 // The standard deviation of the sky around the pixel.
 pub fn Sky.noise(self, x: Int, y: Int) -> F64 {
+  require 0 <= x < @across.pixels and 0 <= y < @down.pixels
+
   @tile(x * @across.tiles / @across.pixels, y * @down.tiles / @down.pixels).noise
 }
 

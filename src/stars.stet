@@ -44,11 +44,15 @@ pub spec fn Star.is_spread_out(self, image: Frame, background: Sky) -> Bool {
 
 spec fn has_bright_neighbors(image: Frame, background: Sky, x: Int, y: Int) -> Bool {
   around = [(-1, -1), (0, -1), (1, -1), (-1, 0), (1, 0), (-1, 1), (0, 1), (1, 1)]
-  image.has(x, y) and around.count(((dx, dy)) => is_bright(image, background, x + dx, y + dy)) >= 4
+  background.is_size_of(image)
+    and image.has(x, y)
+    and around.count(((dx, dy)) => is_bright(image, background, x + dx, y + dy)) >= 4
 }
 
 // Returns the frame's stars, with the brightest first.
 pub fn find(image: Frame) -> List<Star> {
+  claim never panics
+  claim terminates
   claim every star in result { star.is_spread_out(image, Sky(image)) }
 
   background = Sky(image)
@@ -71,6 +75,8 @@ pub fn find(image: Frame) -> List<Star> {
 }
 
 fn is_bright(image: Frame, background: Sky, x: Int, y: Int) -> Bool {
+  require background.is_size_of(image)
+
   image.has(x, y)
     and F64(image.at(x, y)) > background.level(x, y) + bright_sigmas * background.noise(x, y)
 }
@@ -78,6 +84,7 @@ fn is_bright(image: Frame, background: Sky, x: Int, y: Int) -> Bool {
 // Starlight is spread out, so it brightens most of a block. A hot pixel, a bad column or a cosmic
 // ray's track doesn't.
 fn is_lit(image: Frame, background: Sky, x: Int, y: Int) -> Bool {
+  require background.is_size_of(image), image.has(x, y)
   claim if result { has_bright_neighbors(image, background, x, y) }
 
   is_bright(image, background, x, y)
@@ -91,6 +98,8 @@ fn is_at_edge(image: Frame, pixel: Pixel) -> Bool {
 
 // Returns the lit pixels that are joined to `seed`, and marks them as taken.
 fn flood(image: Frame, background: Sky, seed: Pixel, edit taken: [Bool]) -> List<Pixel> {
+  require background.is_size_of(image), taken.size == image.pixels.size, image.has(seed.x, seed.y)
+  claim terminates
   claim if has_bright_neighbors(image, background, seed.x, seed.y) {
     every pixel in result { has_bright_neighbors(image, background, pixel.x, pixel.y) }
   }
@@ -98,7 +107,14 @@ fn flood(image: Frame, background: Sky, seed: Pixel, edit taken: [Bool]) -> List
   var patch: List<Pixel> = [seed], done = 0
   taken[seed.y * image.width + seed.x] = true
   while done < patch.size {
+    // Each pixel that joins the patch is one less that's free.
+    decreases patch.size + taken.count(is_taken => not is_taken) - done
+    invariant every pixel in patch { image.has(pixel.x, pixel.y) }
+
+    spec total = patch.size + taken.count(is_taken => not is_taken)
     for (dx, dy) in block {
+      invariant patch.size + taken.count(is_taken => not is_taken) == total
+
       (x, y) = (patch[done].x + dx, patch[done].y + dy)
       if image.has(x, y) and not taken[y * image.width + x] and is_lit(image, background, x, y) {
         taken[y * image.width + x] = true
@@ -114,6 +130,8 @@ fn flood(image: Frame, background: Sky, seed: Pixel, edit taken: [Bool]) -> List
 
 // Returns none if nothing bright is left of the patch once its hot pixels are mended.
 fn measure(image: Frame, background: Sky, take patch: List<Pixel>, is_cut_off: Bool) -> Star? {
+  require background.is_size_of(image)
+  proved require every pixel in patch { not is_at_edge(image, pixel) }
   claim if result is some(star) { star.pixels == old patch }
 
   var flux = 0.0, peak = 0.0, variance = 0.0, samples = List<Sample>()
@@ -156,6 +174,8 @@ fn weighted_mean(samples: [Sample], value_at: fn(Vector) -> F64) -> F64 {
 // A pixel's light above the sky. If the pixel is hot, its neighbors stand in for it. They're those
 // beside it or those above and below, whichever are dimmer, in case the whole column is bad.
 fn starlight(image: Frame, background: Sky, pixel: Pixel) -> F64 {
+  require background.is_size_of(image), not is_at_edge(image, pixel)
+
   Pixel { x, y } = pixel
   level = background.level(x, y)
   own = F64(image.at(x, y)) - level
