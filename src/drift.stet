@@ -1,5 +1,7 @@
 // Tells the telescope's drift from the shimmer that moves all the stars together. Drift carries on
 // from one frame to the next, and shimmer doesn't. Distances are in pixels, and time is in frames.
+import ./motors { max_movement }
+import ./pattern { max_shift }
 import ./vector { Vector }
 
 // A movement of up to this many times the usual shimmer may be only the air.
@@ -26,21 +28,43 @@ pub type Drift {
   pub readonly is_in_sight: Bool = true,
 }
 
+// However long the motors are stuck, the estimates never overflow or become NaN. That's all that
+// these loose limits are for.
+pub spec fn Drift.is_bounded(self) -> Bool {
+  @offset.is_within(1.03e10)
+    and @rate.is_within(1e9)
+    and @last_shift.is_within(3e8)
+    and least_shimmer <= @shimmer <= 1e10
+}
+
+// It will still be bounded after any one answer.
+pub spec fn Drift.has_room_to_move(self) -> Bool {
+  @is_bounded() and @offset.is_within(1e10) and @last_shift.is_within(max_shift)
+}
+
 // The stars have just been chosen, so they're at home.
 pub fn Drift.new() -> Drift { Drift {} }
 
 // Takes in the stars' shift in a new frame.
 pub fn Drift.observe(edit self, shift: Vector) {
+  proved require @is_bounded() and shift.is_within(max_shift)
+  claim @has_room_to_move()
+
   reach = shimmer_reach * @shimmer
   expected = @offset.plus(@rate)
   error = shift.minus(expected)
   doubtful = error.shortened_to(reach)
+  proof offset_is_bounded(expected.x, shift.x, doubtful.x)
+  proof offset_is_bounded(expected.y, shift.y, doubtful.y)
   @offset =
     expected.plus(doubtful.times(doubtful_gain)).plus(error.minus(doubtful).times(sure_gain))
 
   if @is_in_sight {
     // It's shortened so that one knock to the telescope isn't learned as a fast drift.
     jump = shift.minus(@last_shift).minus(@rate).shortened_to(reach)
+    proof rate_is_bounded(@rate.x, shift.x - @last_shift.x, jump.x)
+    proof rate_is_bounded(@rate.y, shift.y - @last_shift.y, jump.y)
+    proof shimmer_is_bounded(@shimmer, jump)
     @rate = @rate.plus(jump.times(learning_gain))
     @shimmer = max(@shimmer + learning_gain * (jump.length() - @shimmer), least_shimmer)
   }
@@ -53,10 +77,36 @@ pub fn Drift.observe(edit self, shift: Vector) {
 pub fn Drift.lose_sight(edit self) { @is_in_sight = false }
 
 // The movement that would have the stars at home in the next frame.
-pub fn Drift.wanted_movement(self) -> Vector { @offset.plus(@rate).times(-1.0) }
+pub fn Drift.wanted_movement(self) -> Vector {
+  claim if @is_bounded() { result.length().is_finite() }
+
+  @offset.plus(@rate).times(-1.0)
+}
 
 // Takes in what the motors were really told, after rounding and the limit.
 pub fn Drift.record_movement(edit self, movement: Vector) {
+  proved require @has_room_to_move() and movement.is_within(max_movement)
+  claim @is_bounded()
+
   @offset = @offset.plus(movement)
   @last_shift = @last_shift.plus(movement)
+}
+
+// The offset goes at least a fifth of the way to the shift, which undoes what a frame can add.
+proof fn offset_is_bounded(expected: F64, shift: F64, doubtful: F64) {
+  require expected.abs() <= 1.14e10, shift.abs() <= max_shift
+  require vector.is_part_of(doubtful, shift - expected)
+  claim (expected + doubtful * doubtful_gain + (shift - expected - doubtful) * sure_gain).abs()
+    <= 1e10
+}
+
+// The rate only goes toward the movement that was seen.
+proof fn rate_is_bounded(rate: F64, seen: F64, jump: F64) {
+  require rate.abs() <= 1e9, seen.abs() <= 4e8, vector.is_part_of(jump, seen - rate)
+  claim (rate + jump * learning_gain).abs() <= 1e9 and jump.abs() <= 2e9
+}
+
+proof fn shimmer_is_bounded(shimmer: F64, jump: Vector) {
+  require 0.0 <= shimmer <= 1e10, jump.is_within(2e9)
+  claim shimmer + learning_gain * (jump.length() - shimmer) <= 1e10
 }

@@ -14,10 +14,13 @@ pub type Guider {
   homes: List<Vector> = [],  // where the guide stars were chosen, or empty until they have been
   drift: Drift = Drift.new(),
 }
+  claim @drift.is_bounded()
 
 pub fn Guider.new(camera: Camera, mount: Motors) -> Guider { Guider { camera, motors: mount } }
 
 pub fn Guider.answer(edit self, image: Frame) -> Answer {
+  claim never panics
+  claim terminates
   claim result.steps.is_within(@motors.limit) and @motors.limit == old @motors.limit
   claim if result.steps != motors.still {
     result.sighting is some(sighting) and sighting.is_supported(@homes, centers_in(image))

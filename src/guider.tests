@@ -115,3 +115,17 @@ test "any jumble of pixels, of any shape, is answered without moving" (seed: u16
   var fresh = Guider(camera, Telescope().guider.motors)
   for _ in 0..2 { expect fresh.answer(image).steps == motors.still }
 }
+
+test "a stuck motor is answered all night, within the widest limit" {
+  step = each(0.0001, 100.0)
+  mount =
+    Motors.new(Vector(step, 0.0), Vector(0.0, step), 1_000_000) else panic("they were refused")
+  var stuck = Guider(canvas.camera, mount)
+  expect stuck.answer(starry(field).expose()).note == :locked
+  adrift = starry(field, Vector(9.0, -6.0)).expose()
+  for _ in 0..1000 {
+    given = stuck.answer(adrift)
+    expect given.sighting?.agreeing == 6
+    expect -1_000_000 <= given.steps.ra <= 0 and 0 <= given.steps.dec <= 1_000_000
+  }
+}

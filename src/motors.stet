@@ -11,6 +11,9 @@ const min_axis_sine = 0.342
 
 pub type Limit = Int where 1 <= it <= 1_000_000
 
+// No answer can move the stars by more pixels than this.
+pub const max_movement = 2.1e8
+
 // A movement of each motor. A negative one is backward.
 pub data Steps { ra: Int, dec: Int }
 
@@ -22,6 +25,7 @@ pub const still: Steps = Steps { ra: 0, dec: 0 }
 
 // `ra` and `dec` are how far the stars move in the image for one forward step of each motor.
 pub type Motors { ra: Vector, dec: Vector, pub readonly limit: Limit }
+  claim @ra.is_within(longest_step + 1.0) and @dec.is_within(longest_step + 1.0)
 
 // Returns none if the motors couldn't steer the image in every direction.
 pub fn Motors.new(ra: Vector, dec: Vector, limit: Limit) -> Motors? {
@@ -55,5 +59,7 @@ fn Motors.whole_steps(self, steps: F64) -> Int { steps.round().to_int_clamped(-@
 
 // How far the steps move the stars.
 pub fn Motors.movement(self, steps: Steps) -> Vector {
+  claim if steps.is_within(@limit) { result.is_within(max_movement) }
+
   @ra.times(F64(steps.ra)).plus(@dec.times(F64(steps.dec)))
 }

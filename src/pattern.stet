@@ -2,6 +2,7 @@
 // that one shift carries the pattern onto. Brightness isn't compared, since clouds change it.
 import math { pi }
 import ./averages { middle_mean }
+import ./frame
 import ./vector { Vector }
 
 pub const min_stars = 3
@@ -11,6 +12,9 @@ const tolerance = 1.5
 
 // The pattern is looked for within this many pixels of where it's expected, before anywhere else.
 const nearby = 5.0
+
+// A star that's in two frames can't have moved further than this.
+pub const max_shift: F64 = F64(frame.max_side)
 
 // A match is only believed if unrelated stars would give one this seldom.
 const max_coincidence = 0.001
@@ -43,6 +47,7 @@ spec fn is_own_star(star: Vector, home: Vector, homes: [Vector], shift: Vector) 
 // with the brightest first. Returns none if it can't be sure of the pattern.
 pub fn recognize(homes: [Vector], seen: [Vector], area: Int, expected: Vector) -> Sighting? {
   claim if result is some(sighting) { sighting.is_supported(homes, seen) }
+  claim if result is some(sighting) { sighting.shift.is_within(max_shift) }
 
   brightest = seen.first_items(max_searched)
   search(homes, seen, area, expected, nearby)
@@ -62,6 +67,7 @@ fn search(homes: [Vector], seen: [Vector], area: Int, expected: Vector, reach: F
   agreeing = homes.count(home => seen.any(star => votes_for(home, star, homes, shift)))
   proof no_more_votes_than_stars(homes, seen, shift)
   is_sure = is_quorum(agreeing, homes.size)
+    and shift.is_within(max_shift)
     and coincidences(agreeing, homes.size, seen.size, area, reach) <= max_coincidence
   if is_sure { Sighting { shift, agreeing } } else { none }
 }
@@ -130,11 +136,13 @@ fn shifts_near(homes: [Vector], seen: [Vector], guess: Vector, radius: F64) -> L
 
 // The air moves each star a little by itself, and that averages out.
 fn shared_shift(shifts: [Vector]) -> Vector {
+  require not shifts.is_empty()
+
   Vector(middle_mean(shifts.map(shift => shift.x)), middle_mean(shifts.map(shift => shift.y)))
 }
 
 // About how many matches this good there would be within `reach`, among stars scattered at random.
-fn coincidences(agreeing: Int, guide_stars: Int, seen: Int, area: Int, reach: F64) -> F64 {
+fn coincidences(agreeing: Size, guide_stars: Size, seen: Int, area: Int, reach: F64) -> F64 {
   density = F64(seen) / F64(area)
   stars_in_reach = min(density * pi * reach * reach, F64(seen))
   chance_of_agreeing = density * pi * tolerance * tolerance

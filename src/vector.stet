@@ -6,6 +6,9 @@ pub const zero: Vector = Vector(0.0, 0.0)
 
 pub fn Vector.new(x: F64, y: F64) -> Vector { Vector { x, y } }
 
+// Both parts are numbers, and neither is larger than `limit`.
+pub fn Vector.is_within(self, limit: F64) -> Bool { @x.abs() <= limit and @y.abs() <= limit }
+
 pub fn Vector.length(self) -> F64 { (@x * @x + @y * @y).sqrt() }
 
 // The signed area of the parallelogram that the two span.
@@ -21,5 +24,13 @@ pub fn Vector.distance_to(self, other: Vector) -> F64 { @minus(other).length() }
 
 // The same direction, but no longer than `longest`.
 pub fn Vector.shortened_to(self, longest: F64) -> Vector {
+  claim if @is_within(1e12) and 0.01 <= longest <= 1e12 {
+    is_part_of(result.x, @x) and is_part_of(result.y, @y)
+  }
+
   if @length() > longest { @times(longest / @length()) } else { self }
+}
+
+pub spec fn is_part_of(part: F64, whole: F64) -> Bool {
+  0.0 <= part <= whole or whole <= part <= 0.0
 }
