@@ -2,6 +2,9 @@
 //
 // Turns a guide camera's frames into small telescope corrections. README.md has the protocol.
 
+// A panic would end a connection with its frame unanswered.
+must not panic
+
 import cli
 import cores
 import net
