@@ -14,4 +14,11 @@ pub table Note  | word: Str {
   lost          | "lost"           // there are enough stars, but too few fit the pattern
 }
 
+pub spec fn Note.allows_steps(self) -> Bool { self is :guiding | :recovered | :limited }
+
 pub data Answer { note: Note, steps: Steps = motors.still, sighting: Sighting? = none }
+
+// Its steps are within the limit, and there are none unless its note says that stars agree.
+pub spec fn Answer.is_safe(self, limit: Int) -> Bool {
+  @steps.is_within(limit) and (@steps == motors.still or @note.allows_steps())
+}

@@ -18,14 +18,20 @@ pub type Guider {
 
 pub fn Guider.new(camera: Camera, mount: Motors) -> Guider { Guider { camera, motors: mount } }
 
+// An answer that moves the telescope, or says that it's guiding, has enough stars behind it.
+pub spec fn Guider.has_grounds_for(self, given: Answer, image: Frame) -> Bool {
+  if given.steps.ra != 0 or given.steps.dec != 0 or given.note.allows_steps() {
+    given.sighting is some(sighting) and sighting.is_supported(@homes, centers_in(image))
+  } else {
+    true
+  }
+}
+
 pub fn Guider.answer(edit self, image: Frame) -> Answer {
   claim never panics
   claim terminates
-  claim result.steps.is_within(@motors.limit) and @motors.limit == old @motors.limit
-  claim if result.steps != motors.still {
-    result.sighting is some(sighting) and sighting.is_supported(@homes, centers_in(image))
-  }
-
+  claim result.is_safe(@motors.limit) and @has_grounds_for(result, image)
+  claim identical(@motors, old @motors) and @camera == old @camera
   claim if (old @homes).is_empty() and not @homes.is_empty() {
     identical(@homes, choosing.choose(image, @camera.saturation).map(star => star.center))
   }

@@ -1,7 +1,9 @@
 // The lines that a controller sends and receives. README.md describes them.
+part proofs/protocol
+
 import ./answer { Answer }
 import ./frame { Camera, Side }
-import ./motors { Limit, Motors }
+import ./motors { Limit, Motors, Steps }
 import ./pattern { Sighting }
 import ./vector { Vector }
 
@@ -69,14 +71,42 @@ pub fn ready_line(setup: Setup) -> Text {
   "READY bytes={setup.camera.frame_bytes()} limit={setup.motors.limit}"
 }
 
+// A controller that splits this one line into words reads the frame's id and these steps. If they
+// move anything, the note is one of the three that come with a correction.
+pub spec fn is_nudge(line: [u8], id: u64, steps: Steps) -> Bool {
+  words = line.parts(' ')
+  not line.has('\n')
+    and words.size >= 5
+    and words[0] == "NUDGE"
+    and parsed_int(words[1]) == Int(id)
+    and parsed_int(words[2]) == steps.ra
+    and parsed_int(words[3]) == steps.dec
+    and (steps.is_within(0)
+      or words[4] == "guiding"
+      or words[4] == "recovered"
+      or words[4] == "limited")
+}
+
 pub fn answer_line(id: u64, given: Answer) -> Text {
+  claim if given.steps == motors.still or given.note.allows_steps() {
+    is_nudge(result, id, given.steps)
+  }
+
+  proof nudge_reads_back(id, given, quality(given))
   "NUDGE {id} {given.steps.ra} {given.steps.dec} {given.note.word}{quality(given)}"
 }
 
 fn quality(given: Answer) -> Text {
+  claim result == "" or result.starts_with(" ")
+  claim not result.has('\n')
+
   Sighting { shift, agreeing } = given.sighting else return ""
   " stars={agreeing} shift={hundredths(shift.x)},{hundredths(shift.y)}"
 }
 
 // Adding 0 turns -0 into 0, which has no sign to print.
-fn hundredths(pixels: F64) -> Text { (pixels.round_to(2) + 0.0).to_fixed(2) }
+fn hundredths(pixels: F64) -> Text {
+  claim not result.has('\n')
+
+  (pixels.round_to(2) + 0.0).to_fixed(2)
+}
