@@ -30,7 +30,7 @@ pub spec fn Guider.has_grounds_for(self, given: Answer, image: Frame) -> Bool {
 pub fn Guider.answer(edit self, image: Frame) -> Answer {
   claim never panics
   claim terminates
-  claim result.is_safe(@motors.limit) and @has_grounds_for(result, image)
+  claim result.is_safe(@motors.limit) and (old self).has_grounds_for(result, image)
   claim identical(@motors, old @motors) and @camera == old @camera
   claim if (old @homes).is_empty() and not @homes.is_empty() {
     identical(@homes, choosing.choose(image, @camera.saturation).map(star => star.center))

@@ -2,7 +2,7 @@
 import cores
 import net
 import tasks
-import server/listener
+import server/listener { Connection }
 import ./answer { Answer }
 import ./frame
 import ./guider { Guider }
@@ -22,7 +22,24 @@ pub const options: listener.Options = listener.Options {
   limits: tasks.Limits { cpu: :per_slice(10s), memory: connection_memory },
 }
 
-pub fn handle_connection(edit connection: listener.Connection) {
+pub fn handle_connection(edit connection: Connection) {
+  // Each request is answered once, before the next is read.
+  claim before Connection.read_line(_, _) {
+    Connection.send.calls.size == Connection.read_line.calls.size
+  }
+
+  claim before Connection.send(_, _) {
+    Connection.send.calls.size + 1 == Connection.read_line.calls.size
+  }
+
+  // Nothing is written in any other way.
+  claim never uses network.io except [
+    send_line,
+    Connection.read_line,
+    Connection.read_exact,
+    Connection.read_some,
+  ]
+
   var session: Guider? = none
   loop {
     connection.mark_idle()  // A shutdown doesn't wait for a connection that is between requests.
@@ -34,9 +51,36 @@ pub fn handle_connection(edit connection: listener.Connection) {
   }
 }
 
-fn handle_request(edit connection: listener.Connection, edit session: Guider?, request: Request) {
+fn handle_request(edit connection: Connection, edit session: Guider?, request: Request) {
   claim send_line.calls.size <= 1
   claim if succeeds { send_line returned _ }
+
+  // It only gives up if the connection has ended, or its work was canceled.
+  claim if fails {
+    Connection.read_exact failed _
+      or Connection.read_some failed _
+      or Connection.send failed _
+      or Connection.flush failed _
+      or answer_aside returned none
+  }
+
+  // What's sent for a frame is one line, with the frame's id and steps that its bytes justify.
+  claim before Connection.send(peer, sent) {
+    if request is :frame(id, size) {
+      last read_frame returned given
+        and sent.last() == '\n'
+        and protocol.is_nudge(sent[..sent.size - 1], id, given.steps)
+        and peer.consumed.size == (old connection).consumed.size + Int(size)
+        and is_justified(given, old session, peer.consumed[(old connection).consumed.size..])
+    }
+  }
+
+  // The limit in force is the latest setup's.
+  claim match request {
+    :set_up(setup) => session?.motors.limit == setup.motors.limit
+    :bad_setup(_) => session is none
+    :frame(_, _) => session?.motors.limit == (old session)?.motors.limit
+  }
 
   reply = match request {
     :set_up(setup) => {
@@ -54,8 +98,26 @@ fn handle_request(edit connection: listener.Connection, edit session: Guider?, r
   send_line(edit connection, reply)
 }
 
+// Any movement is within the setup's limit, and enough of the stars in these bytes agree.
+spec fn is_justified(given: Answer, session: Guider?, bytes: [u8]) -> Bool {
+  if session is some(current) and bytes.size == current.camera.frame_bytes() {
+    given.is_safe(current.motors.limit)
+      and current.has_grounds_for(given, current.camera.decode(bytes))
+  } else {
+    given.is_safe(0)
+  }
+}
+
 // Reads all of a frame's bytes, even if they can't be used, so that the next request is found.
-fn read_frame(edit connection: listener.Connection, edit session: Guider?, size: u64) -> Answer {
+fn read_frame(edit connection: Connection, edit session: Guider?, size: u64) -> Answer {
+  spec start = (old connection).consumed.size
+  claim if succeeds { connection.consumed.size == start + Int(size) }
+  claim if succeeds {
+    is_justified(result, old session, connection.consumed[start..])
+  }
+
+  claim session?.motors.limit == (old session)?.motors.limit
+
   edit current = session else {
     discard(edit connection, size)
     return Answer { note: :no_setup }
@@ -66,27 +128,42 @@ fn read_frame(edit connection: listener.Connection, edit session: Guider?, size:
     return Answer { note: :wrong_size }
   }
 
-  // It's measured on another thread, so that a large frame doesn't delay other telescopes.
   bytes = connection.read_exact(current.camera.frame_bytes())
-  (updated, given) = cores.compute(() => {
-    var draft = copy current
-    reply = draft.answer(draft.camera.decode(bytes))
-    (draft, reply)
-  }) else fail listener.EndReason.draining  // Only a shutdown that's out of time cancels it.
-
+  (updated, given) = answer_aside(current, bytes) else fail listener.EndReason.draining
   current = updated
   given
 }
 
-fn discard(edit connection: listener.Connection, size: u64) {
+// It's measured on another thread, so that a large frame doesn't delay other telescopes. Returns
+// none if that's canceled, which only a shutdown that's out of time does.
+fn answer_aside(current: Guider, bytes: [u8]) -> (Guider, Answer)? {
+  require bytes.size == current.camera.frame_bytes()
+
+  cores.compute(() => {
+    var draft = copy current
+    reply = draft.answer(draft.camera.decode(bytes))
+    (draft, reply)
+  })
+}
+
+fn discard(edit connection: Connection, size: u64) {
+  claim if succeeds {
+    connection.consumed.size == (old connection).consumed.size + Int(size)
+  }
+
   var left = size
   while left > 0 {
+    invariant connection.consumed.size + Int(left) == (old connection).consumed.size + Int(size)
+
     left -= u64(connection.read_some(Int(min(left, 1 << 16))).size)
   }
 }
 
 // A correction goes stale quickly, so it isn't held back while the next frame is measured.
-fn send_line(edit connection: listener.Connection, line: Str) {
+fn send_line(edit connection: Connection, line: Str) {
+  claim after Connection.send(_, _) returned _ { Connection.flush called }
+  claim never uses network.io except [Connection.send, Connection.flush]
+
   connection.send("{line}\n")
   connection.flush()
 }
