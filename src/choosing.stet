@@ -1,8 +1,11 @@
 // Decides which stars are fit to guide by.
+part proofs/choosing
+
 import ./contrast
 import ./frame { Frame }
 import ./sky { Sky }
 import ./stars { Spread, Star }
+import ./vector { Vector }
 
 const max_guide_stars = 12
 
@@ -24,18 +27,49 @@ const max_elongation = 1.6
 // A spot whose standard deviation is more pixels than this is a planet or a lit cloud.
 const max_spread = 8.0
 
+// Every two are 12 pixels apart, give or take rounding.
+pub spec fn are_apart(places: [Vector]) -> Bool {
+  every j in 0..places.size {
+    every i in 0..j { places[i].distance_to(places[j]) >= 11.999 }
+  }
+}
+
+spec fn crowds(other: Star, star: Star) -> Bool {
+  other.flux >= 0.1 * star.flux and other.center.distance_to(star.center) < 12.0
+}
+
+spec fn is_uncrowded(found: [Star], index: Int) -> Bool {
+  found.get(index) is some(star)
+    and every other in 0..found.size { other == index or not crowds(found[other], star) }
+}
+
 // Returns the guide stars, with the brightest first. There may be too few to guide by.
 pub fn choose(image: Frame, saturation: u16) -> List<Star> {
   claim never panics
   claim terminates
+  claim result.size <= 12 and are_apart(result.map(star => star.center))
   claim every star in result { star.is_spread_out(image, Sky(image)) }
   claim every star in result {
     every pixel in star.pixels { image.at(pixel.x, pixel.y) < saturation }
   }
 
+  spec in_frame = stars.find(image)
+  claim every star in result {
+    any index in 0..in_frame.size {
+      identical(in_frame[index], star) and is_uncrowded(in_frame, index)
+    }
+  }
+
   found = stars.find(image)
   var chosen = List<Star>()
   for index in 0..min(found.size, max_candidates) {
+    invariant are_apart(chosen.map(star => star.center))
+    invariant every later in index..found.size {
+      if keeps_its_distance(found, later, image) {
+        every star in chosen { star.center.distance_to(found[later].center) >= 11.999 }
+      }
+    }
+
     if chosen.size == max_guide_stars { break }
     star = found[index]
     is_fit = is_unsaturated(star, image, saturation)
@@ -43,6 +77,15 @@ pub fn choose(image: Frame, saturation: u16) -> List<Star> {
       and is_starlike(star)
       and contrast.stands_out(image, star.center)
       and is_isolated(found, index)
+    prove if is_fit { keeps_its_distance(found, index, image) }
+    prove every later in index + 1..found.size {
+      if is_fit and keeps_its_distance(found, later, image) {
+        star.center.distance_to(found[later].center) >= 11.999
+      }
+    } by {
+      one_would_crowd(star, found[later], image)
+    }
+
     if is_fit { chosen.push(star) }
   }
 
@@ -71,6 +114,7 @@ fn is_starlike(star: Star) -> Bool {
 
 fn is_isolated(found: [Star], index: Int) -> Bool {
   require 0 <= index < found.size
+  claim if result { is_uncrowded(found, index) }
 
   star = found[index]
   for other_index, other in found {

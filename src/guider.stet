@@ -15,6 +15,8 @@ pub type Guider {
   drift: Drift = Drift.new(),
 }
   claim @drift.is_bounded()
+  // There are three to twelve guide stars, and no two are close.
+  claim @homes.is_empty() or (3 <= @homes.size <= 12 and choosing.are_apart(@homes))
 
 pub fn Guider.new(camera: Camera, mount: Motors) -> Guider { Guider { camera, motors: mount } }
 

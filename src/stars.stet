@@ -54,11 +54,13 @@ pub fn find(image: Frame) -> List<Star> {
   claim never panics
   claim terminates
   claim every star in result { star.is_spread_out(image, Sky(image)) }
+  claim every star in result { not (star.noise < 0.0) }
 
   background = Sky(image)
   var found = List<Star>(), taken = List.filled(image.pixels.size, false)
   for y in 0..image.height {
     invariant every star in found { star.is_spread_out(image, background) }
+    invariant every star in found { not (star.noise < 0.0) }
 
     for x in 0..image.width {
       if taken[y * image.width + x] or not is_lit(image, background, x, y) { continue }
@@ -132,7 +134,7 @@ fn flood(image: Frame, background: Sky, seed: Pixel, edit taken: [Bool]) -> List
 fn measure(image: Frame, background: Sky, take patch: List<Pixel>, is_cut_off: Bool) -> Star? {
   require background.is_size_of(image)
   proved require every pixel in patch { not is_at_edge(image, pixel) }
-  claim if result is some(star) { star.pixels == old patch }
+  claim if result is some(star) { star.pixels == old patch and not (star.noise < 0.0) }
 
   var flux = 0.0, peak = 0.0, variance = 0.0, samples = List<Sample>()
   for pixel in patch {
