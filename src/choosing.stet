@@ -53,6 +53,12 @@ pub fn choose(image: Frame, saturation: u16) -> List<Star> {
     every pixel in star.pixels { image.at(pixel.x, pixel.y) < saturation }
   }
 
+  // Whatever is taken for the sky, a single bright pixel isn't chosen.
+  claim every star in result { contrast.is_several_pixels(image, star.center) }
+  claim every hot: contrast.HotPixel {
+    if hot.is_all_of(image) { result.is_empty() }
+  }
+
   spec in_frame = stars.find(image)
   claim every star in result {
     any index in 0..in_frame.size {

@@ -16,7 +16,37 @@ const min_contrast = 2
 // The core's brightest pixel may be at most this many times as far above the ring as they are.
 const max_sharpness = 4
 
+// At least four of the core's pixels are each brighter than seven eighths of the ring.
+pub spec fn is_several_pixels(image: Frame, center: Vector) -> Bool {
+  ring = ring_at(image, center)
+  ring.size > 0 and core_at(image, center).count(value => outshines(value, ring)) >= 4
+}
+
+spec fn outshines(value: u16, ring: [u16]) -> Bool {
+  8 * ring.count(other => other < value) >= 7 * ring.size
+}
+
+// One bright pixel on an even sky.
+pub data HotPixel { x: Int, y: Int, sky_level: u16 }
+
+pub spec fn HotPixel.is_all_of(self, image: Frame) -> Bool {
+  opaque
+
+  every y in 0..image.height {
+    every x in 0..image.width { @allows(x, y, image.at(x, y)) }
+  }
+}
+
+spec fn HotPixel.allows(self, x: Int, y: Int, value: Int) -> Bool {
+  if x == @x and y == @y { value >= @sky_level } else { value == @sky_level }
+}
+
 pub fn stands_out(image: Frame, center: Vector) -> Bool {
+  claim if result { is_several_pixels(image, center) }
+  claim every hot: HotPixel {
+    if hot.is_all_of(image) { not result }
+  }
+
   core = core_at(image, center)
   ring = ring_at(image, center).sorted()
   peak = Int(core.max() else return false)
@@ -25,6 +55,13 @@ pub fn stands_out(image: Frame, center: Vector) -> Bool {
   // The highest and the lowest eighth may be bad pixels, or another star.
   (low, high) = (Int(ring[ring.size / 8]), Int(ring[ring.size - 1 - ring.size / 8]))
   bar = high + max(min_contrast * (high - low), (peak - high) / max_sharpness)
+  spec below = ring.size - ring.size / 8
+  prove ring[..below].count(other => other <= high) == below
+  prove ring_at(image, center).count(other => other <= high) >= below
+  prove every value in core {
+    if value > bar { outshines(value, ring_at(image, center)) }
+  }
+
   core.count(value => value > bar) >= min_pixels
 }
 
@@ -36,16 +73,39 @@ fn ring_at(image: Frame, center: Vector) -> List<u16> {
 
 // What the frame reads from `inner` to `outer` pixels away, along a row or a column.
 fn values_between(image: Frame, center: Vector, inner: u8, outer: u8) -> List<u16> {
+  claim every hot: HotPixel {
+    if hot.is_all_of(image) { has_spikes(result, hot.sky_level, 1) }
+  }
+
   x = center.x.round().to_int_clamped(0, image.width - 1)
   y = center.y.round().to_int_clamped(0, image.height - 1)
   var values = List<u16>()
   for dy in -Int(outer)..Int(outer) + 1 {
+    invariant every hot: HotPixel {
+      if hot.is_all_of(image) { has_spikes(values, hot.sky_level, Int(hot.y < y + dy)) }
+    }
+
     for dx in -Int(outer)..Int(outer) + 1 {
+      invariant every hot: HotPixel {
+        is_passed = hot.y < y + dy or (hot.y == y + dy and hot.x < x + dx)
+        if hot.is_all_of(image) { has_spikes(values, hot.sky_level, Int(is_passed)) }
+      }
+
       if max(dx.abs(), dy.abs()) >= inner and image.has(x + dx, y + dy) {
-        values.push(u16(image.at(x + dx, y + dy)))
+        value = u16(image.at(x + dx, y + dy))
+        prove every hot: HotPixel {
+          if hot.is_all_of(image) { hot.allows(x + dx, y + dy, value) }
+        }
+
+        values.push(value)
       }
     }
   }
 
   values
+}
+
+// They're all at `level`, apart from at most `most` that are above it.
+spec fn has_spikes(values: [u16], level: u16, most: Int) -> Bool {
+  values.all(value => value >= level) and values.count(value => value > level) <= most
 }
