@@ -29,6 +29,10 @@ pub fn Canvas.add_star(edit self, center: Vector, peak: F64 = 3000.0, blur: F64 
   }
 }
 
+pub fn Canvas.add_hot_pixel_at(edit self, place: Vector, heat: F64) {
+  @add_pixel(place.x.round().to_int_clamped(), place.y.round().to_int_clamped(), heat)
+}
+
 // Pixels that are anything from barely warm to full. One in the corner is always full.
 pub fn Canvas.add_hot_pixels(edit self, seed: Int) {
   var rng = random.new(-seed)

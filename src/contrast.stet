@@ -13,6 +13,9 @@ const min_pixels = 4
 // They have to be above the ring by this many times the ring's own unevenness.
 const min_contrast = 2
 
+// It takes less to see a star than to choose it, so that one is followed through thin cloud.
+const visible_contrast = 1
+
 // The core's brightest pixel may be at most this many times as far above the ring as they are.
 const max_sharpness = 4
 
@@ -41,20 +44,30 @@ spec fn HotPixel.allows(self, x: Int, y: Int, value: Int) -> Bool {
   if x == @x and y == @y { value >= @sky_level } else { value == @sky_level }
 }
 
+// Whether the star is clear enough to choose.
 pub fn stands_out(image: Frame, center: Vector) -> Bool {
+  peak = core_at(image, center).max() else return false
+  is_above_ring(image, center, min_contrast, peak)
+}
+
+// Whether it's clear enough to vote. A hot pixel on it doesn't hide it, so its peak is left out.
+pub fn is_visible(image: Frame, center: Vector) -> Bool {
+  is_above_ring(image, center, visible_contrast, 0)
+}
+
+fn is_above_ring(image: Frame, center: Vector, contrast: u8, peak: u16) -> Bool {
   claim if result { is_several_pixels(image, center) }
   claim every hot: HotPixel {
     if hot.is_all_of(image) { not result }
   }
 
-  core = core_at(image, center)
   ring = ring_at(image, center).sorted()
-  peak = Int(core.max() else return false)
   if ring.is_empty() { return false }
 
   // The highest and the lowest eighth may be bad pixels, or another star.
   (low, high) = (Int(ring[ring.size / 8]), Int(ring[ring.size - 1 - ring.size / 8]))
-  bar = high + max(min_contrast * (high - low), (peak - high) / max_sharpness)
+  bar = high + max(contrast * (high - low), (peak - high) / max_sharpness)
+  core = core_at(image, center)
   spec below = ring.size - ring.size / 8
   prove ring[..below].count(other => other <= high) == below
   prove ring_at(image, center).count(other => other <= high) >= below

@@ -1,6 +1,7 @@
 // Guides one telescope: it chooses the stars, and then answers each frame with a correction.
 import ./answer { Answer, Note }
 import ./choosing
+import ./contrast
 import ./drift { Drift }
 import ./frame { Camera, Frame }
 import ./motors { Motors }
@@ -51,8 +52,12 @@ fn Guider.lock_on(edit self, image: Frame) -> Answer {
   Answer { note: :locked, sighting: Sighting { shift: vector.zero, agreeing: chosen.size } }
 }
 
+// Where the stars that may vote are.
 fn centers_in(image: Frame) -> List<Vector> {
-  stars.find(image).filter(star => not star.is_cut_off).map(star => star.center)
+  claim every center in result { contrast.is_several_pixels(image, center) }
+
+  centers = stars.find(image).filter(star => not star.is_cut_off).map(star => star.center)
+  centers.filter(center => contrast.is_visible(image, center))
 }
 
 fn Guider.follow(edit self, image: Frame) -> Answer {

@@ -1,5 +1,5 @@
 import random
-import ./canvas { field, starry }
+import ./canvas { Backdrop, Sensor, field, starry }
 
 // A telescope that obeys its guider. Its camera is at an angle to its motors, and has hot pixels.
 type Telescope { guider: Guider, error: Vector = vector.zero, frames: Int = 0 }
@@ -128,4 +128,33 @@ test "a stuck motor is answered all night, within the widest limit" {
     expect given.sighting?.agreeing == 6
     expect -1_000_000 <= given.steps.ra <= 0 and 0 <= given.steps.dec <= 1_000_000
   }
+}
+
+test "on every sensor and sky, it follows the stars, and not the hot pixels that a cloud leaves" {
+  (sensor, backdrop) = (each(Sensor.all), each(Backdrop.all))
+  var fresh = Telescope().guider
+  expect fresh.answer(starry(field).expose_on(sensor, 1)).sighting?.agreeing == 6
+
+  // There's a hot pixel beside each guide star's place, and at most half of the stars show.
+  shift = Vector(1.0, 0.5)
+  for visible in 0..=3 {
+    var cloudy = starry(field[..visible], shift)
+    cloudy.add_backdrop(backdrop, 150.0)
+    for place in field {
+      cloudy.add_hot_pixel_at(place.plus(shift), 160.0 * 6.0.powi(visible))
+    }
+
+    given = fresh.answer(cloudy.expose_on(sensor, 2 + visible))
+    expect given.steps == motors.still and given.sighting is none
+  }
+
+  given = fresh.answer(starry(field, shift).expose_on(sensor, 9))
+  expect given.sighting is some(sighting) and sighting.shift.distance_to(shift) < 0.1
+  expect given.steps.ra < 0
+}
+
+test "a guide star keeps its vote when it drifts onto a hot pixel" {
+  var locked = locked_telescope().guider, scene = starry(field)
+  for place in field { scene.add_hot_pixel_at(place, 50000.0) }
+  expect locked.answer(scene.expose()).sighting?.agreeing == 6
 }
