@@ -94,10 +94,6 @@ fn values_between(image: Frame, center: Vector, inner: u8, outer: u8) -> List<u1
   y = center.y.round().to_int_clamped(0, image.height - 1)
   var values = List<u16>()
   for dy in -Int(outer)..Int(outer) + 1 {
-    invariant every hot: HotPixel {
-      if hot.is_all_of(image) { has_spikes(values, hot.sky_level, Int(hot.y < y + dy)) }
-    }
-
     for dx in -Int(outer)..Int(outer) + 1 {
       invariant every hot: HotPixel {
         is_passed = hot.y < y + dy or (hot.y == y + dy and hot.x < x + dx)

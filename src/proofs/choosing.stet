@@ -13,6 +13,5 @@ proof fn one_would_crowd(a: Star, b: Star, image: Frame) {
   require is_well_inside(a, image), is_well_inside(b, image), a.flux >= 0.0, b.flux >= 0.0
   claim crowds(a, b) or crowds(b, a) or a.center.distance_to(b.center) >= 11.999
 
-  prove a.center.is_within(2048.0) and b.center.is_within(2048.0)
   prove a.flux >= 0.1 * b.flux or b.flux >= 0.1 * a.flux
 }

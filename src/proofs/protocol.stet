@@ -12,18 +12,7 @@ proof fn nudge_reads_back(id: u64, given: Answer, rest: [u8]) {
     is_nudge(line, id, given.steps)
   }
 
-  number_is_a_word(Int(id))
-  number_is_a_word(given.steps.ra)
-  number_is_a_word(given.steps.dec)
-  prove not note.has(' ') and not note.has('\n') by { cases given.note }
   five_words("NUDGE", signed_decimal(Int(id)), ra, dec, note, rest)
-}
-
-proof fn number_is_a_word(n: Int) {
-  claim parsed_int(signed_decimal(n)) == n
-  claim not signed_decimal(n).has(' ') and not signed_decimal(n).has('\n')
-
-  int_reads_back(n, 0)
 }
 
 proof fn five_words(a: [u8], b: [u8], c: [u8], d: [u8], e: [u8], rest: [u8]) {
@@ -42,8 +31,4 @@ proof fn five_words(a: [u8], b: [u8], c: [u8], d: [u8], e: [u8], rest: [u8]) {
   parts_join(a + [' '] + b, ' ', c)
   parts_join(a + [' '] + b + [' '] + c, ' ', d)
   parts_join(a + [' '] + b + [' '] + c + [' '] + d, ' ', e)
-  if not rest.is_empty() {
-    prove rest == [' '] + rest[1..]
-    parts_join(a + [' '] + b + [' '] + c + [' '] + d + [' '] + e, ' ', rest[1..])
-  }
 }
