@@ -12,11 +12,14 @@ SPEC.md is a brief, so these are our decisions until the owner says otherwise.
 - **Does the controller make every movement, as it described?** We assume so, by the next frame or the
   one after. A stuck motor is asked for more and more, up to the limit, and one that's described
   backward drives the stars away until they're lost. Neither has a note of its own.
+- **How soft may a guide star be?** Up to about 19 pixels wide, so that a defocused camera works. So a
+  round, isolated knot of cloud or nebula that small can be chosen too. On a very quiet sensor, so
+  can the top of a somewhat wider one.
 
 ## Rules that must always hold
 1. Every frame that I send gets exactly one answer, in the order I sent them.
 2. A motor is only ever asked for whole steps, and never more than the limit that we agreed.
-3. The telescope isn't moved when too few stars agree, as under a cloud.
+3. The telescope isn't moved when too few stars agree, as under a cloud. No star counts twice.
 4. A single bright pixel is never chosen as a guide star, and nor is a saturated or crowded star.
 5. The stars are brought back to where they were chosen, even after they've been lost, and other
    stars aren't mistaken for them.
@@ -30,6 +33,9 @@ SPEC.md is a brief, so these are our decisions until the owner says otherwise.
   into it only counts if it makes the star look oval.
 - A star less than about 1.5 pixels wide looks like a hot pixel, so such a camera needs defocusing.
 - A guide star that later saturates is still followed. One that the edge cuts off has no vote.
+- Nor has one that's no brighter than the unevenness of the sky around it, as on a cloud's steep edge.
+- The sky is measured in tiles of about 32 pixels. Bright glow that curves sharply within a few tiles
+  can pull on the stars in it, or swallow them, and then they're neither chosen nor followed.
 - A match is refused if another shift fits as well, or if unrelated stars would give one more than
   once in a thousand frames. So a few guide stars in a dense field may be reported as lost.
 - A large error is corrected by about half in each answer, and a small one by about a quarter.

@@ -81,19 +81,43 @@ connection, and so does silence for 15 minutes, or for a minute in the middle of
 
 ## What's proved, and what's tested
 
-Proved, for every frame that the guider answers:
-- Each motor's steps are whole, and within the limit of its setup.
-- No movement is ordered unless at least three guide stars, and more than half of them, each have a
-  found star within 1.5 pixels of where one shared shift puts them.
-- A guide star is never a single pixel. It's chosen with at least four pixels, none of them saturated,
-  and each has at least four bright neighbors. Judging what's bright against the sky is only tested.
-- Once the stars are chosen, no frame changes the places that they're held at.
+**Every frame gets exactly one answer.** It's proved that:
+- Nothing in the server can panic, and working out a frame's answer always ends.
+- Each request gets one reply before the next is read, and a frame takes exactly its own bytes.
+- A frame's reply is one `NUDGE` line, with that frame's id.
+- A request is only given up if the connection ends, or its work is canceled, as by a shutdown.
 
-It's also proved that handling a request sends at most one reply, and sends one unless it fails or
-panics, which ends the connection.
+The proofs don't cover time or memory. A connection is ended if it takes over 256 MB, or computes for
+10 s at a stretch. Staying under those is tested, on the costliest frames that we know.
 
-The rest is only tested, on simulated frames and never yet on a real camera's:
-- reading requests, and writing each answer with the right id and steps, in order
-- finding stars, measuring their centers, and passing over crowded ones
+**Steps are whole, and within the limit.** That's proved of the line that's sent, for the limit of the
+latest setup. So is that only `guiding`, `recovered` and `limited` come with any steps. Reading the
+numbers from a request's line is only tested.
+
+**Nothing moves when too few stars agree.** It's proved that:
+- A line with any steps answers a frame in which at least three guide stars, and more than half of
+  them, each have a different found star within 1.5 pixels of where one shared shift puts them.
+- There are three to twelve guide stars, at least 12 pixels apart, give or take rounding. Once
+  they're chosen, the guider never changes the places that they're held at.
+
+The search for that shift isn't proved. Its votes are counted again on every frame, and a shift that's
+short of them, or longer than any frame, is refused.
+
+**A single bright pixel is never chosen.** It's proved that:
+- Nothing is chosen from an even sky of any level with one bright pixel on it.
+- On any sky, at least four of the nine pixels at a guide star's center are each brighter than seven
+  eighths of the ring of pixels 8 away. So are those of any star that votes. This compares raw
+  pixels, so it holds even if the sky is misjudged. Picking out those pixels is only tested.
+- A guide star is chosen with no saturated pixel, and with no other found star that has a tenth of
+  its light within 12 pixels.
+
+That noise, glow and hot pixels never add up to a star is only tested, on eleven kinds of sensor
+(among them clipped, 8-bit, banded and color) under six kinds of sky (among them vignetted, a cloud's
+edge and a nebula).
+
+**The rest is only tested,** on simulated frames and never yet on a real camera's:
+- that good stars are found, centered, chosen and followed. A guider that never moved would satisfy
+  all the proofs.
 - recognizing the pattern, and not mistaking other stars for it
 - that corrections bring the stars home, and pass on less than half of the shimmer
+- which note is given, and the `stars` and `shift` after it
