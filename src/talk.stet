@@ -32,6 +32,15 @@ pub fn handle_connection(edit connection: Connection) {
     Connection.send.calls.size + 1 == Connection.read_line.calls.size
   }
 
+  // That goes for the last one too, unless reading or answering it fails.
+  claim if succeeds {
+    Connection.send.calls.size == Connection.read_line.calls.size
+  }
+
+  claim if fails {
+    Connection.read_line failed _ or handle_request failed _ or send_line failed _
+  }
+
   // Nothing is written in any other way.
   claim never uses network.io except [
     send_line,
