@@ -29,8 +29,12 @@ pub fn Canvas.add_star(edit self, center: Vector, peak: F64 = 3000.0, blur: F64 
   }
 }
 
-pub fn Canvas.add_hot_pixel_at(edit self, place: Vector, heat: F64) {
-  @add_pixel(place.x.round().to_int_clamped(), place.y.round().to_int_clamped(), heat)
+// Each of its eight neighbors gets the share `leak` of its heat.
+pub fn Canvas.add_hot_pixel_at(edit self, place: Vector, heat: F64, leak: F64 = 0.0) {
+  (x, y) = (place.x.round().to_int_clamped(), place.y.round().to_int_clamped())
+  for i in 0..9 {
+    @add_pixel(x - 1 + i % 3, y - 1 + i / 3, if i == 4 { heat } else { leak * heat })
+  }
 }
 
 // Pixels that are anything from barely warm to full. One in the corner is always full.

@@ -158,3 +158,10 @@ test "a guide star keeps its vote when it drifts onto a hot pixel" {
   for place in field { scene.add_hot_pixel_at(place, 50000.0) }
   expect locked.answer(scene.expose()).sighting?.agreeing == 6
 }
+
+test "a hot pixel that leaks into its neighbors doesn't complete a quorum" {
+  shift = Vector(1.0, 0.5)
+  var locked = locked_telescope().guider, cloudy = starry(field[..3], shift)
+  cloudy.add_hot_pixel_at(field[3].plus(shift), 40000.0, leak: 0.01)
+  expect locked.answer(cloudy.expose()) == Answer { note: :clouded }
+}
