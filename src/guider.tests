@@ -165,3 +165,26 @@ test "a hot pixel that leaks into its neighbors doesn't complete a quorum" {
   cloudy.add_hot_pixel_at(field[3].plus(shift), 40000.0, leak: 0.01)
   expect locked.answer(cloudy.expose()) == Answer { note: :clouded }
 }
+
+test "no hot pixel may vote, whatever its heat, its leak, its sensor and its sky" {
+  (sensor, backdrop) = (each(Sensor.all), each(Backdrop.all))
+  for seed, leak in [0.002, 0.01, 0.03, 0.1] {
+    var starless = starry([])
+    starless.add_backdrop(backdrop, 150.0)
+    for i, place in field {
+      starless.add_hot_pixel_at(place, 60000.0 / 2.5.powi(i), leak)
+    }
+
+    // The nebula's own top can pass for a soft star, as NOTES.md says.
+    for center in centers_in(starless.expose_on(sensor, seed)) {
+      expect backdrop == :nebula and field.all(place => place.distance_to(center) > 1.5)
+    }
+  }
+}
+
+test "guide stars keep their votes when the air steadies and they sharpen" {
+  var locked = locked_telescope().guider, scene = starry([])
+  (peak, blur) = (each(1000.0, 30000.0), each(0.6, 0.7))
+  for place in field { scene.add_star(place, peak, blur) }
+  expect locked.answer(scene.expose()).sighting?.agreeing == 6
+}
