@@ -34,6 +34,7 @@ SPEC.md is a brief, so these are our decisions until the owner says otherwise.
 - A star less than about 1.5 pixels wide looks like a hot pixel, so such a camera needs defocusing.
 - A guide star that later saturates is still followed. One that the edge cuts off has no vote.
 - Nor has one that's no brighter than the unevenness of the sky around it, as on a cloud's steep edge.
+- Nor has a sharp, faint one that's on a hot pixel, since it looks like that pixel's leak.
 - The sky is measured in tiles of about 32 pixels. Bright glow that curves sharply within a few tiles
   can pull on the stars in it, or swallow them, and then they're neither chosen nor followed.
 - A match is refused if another shift fits as well, or if unrelated stars would give one more than

@@ -19,6 +19,12 @@ const visible_contrast = 1
 // The core's brightest pixel may be at most this many times as far above the ring as they are.
 const max_sharpness = 4
 
+// A pixel that's this many times as far above the ring as its neighbors may be leaking into them.
+const leak_sharpness = 6
+
+// A star under a hot pixel has to light this much of the 5 by 5 block: the core, and half the rest.
+const min_wide_pixels = 17
+
 // At least four of the core's pixels are each brighter than seven eighths of the ring.
 pub spec fn is_several_pixels(image: Frame, center: Vector) -> Bool {
   ring = ring_at(image, center)
@@ -51,8 +57,28 @@ pub fn stands_out(image: Frame, center: Vector) -> Bool {
 }
 
 // Whether it's clear enough to vote. A hot pixel on it doesn't hide it, so its peak is left out.
-pub fn is_visible(image: Frame, center: Vector) -> Bool {
+pub fn is_visible(image: Frame, center: Vector, saturation: u16) -> Bool {
   is_above_ring(image, center, visible_contrast, 0)
+    and not is_only_a_leak(image, center, saturation)
+}
+
+// A hot pixel's leak lights no more than the core. A star under that pixel shows beyond it.
+fn is_only_a_leak(image: Frame, center: Vector, saturation: u16) -> Bool {
+  (low, high) = usual_range(ring_at(image, center).sorted()) else return false
+  core = core_at(image, center)
+  peak = core.max() else return false
+
+  // A full pixel may be any amount hotter than it reads.
+  may_be_hot = peak >= saturation
+    or core.count(value => value > high + (peak - high) / leak_sharpness) < min_pixels
+  bar = high + visible_contrast * (high - low)
+  may_be_hot and values_between(image, center, 0, 2).count(value => value > bar) < min_wide_pixels
+}
+
+// The highest and the lowest eighth of a ring may be bad pixels, or another star.
+fn usual_range(in_order: [u16]) -> (Int, Int)? {
+  if in_order.is_empty() { return none }
+  (Int(in_order[in_order.size / 8]), Int(in_order[in_order.size - 1 - in_order.size / 8]))
 }
 
 fn is_above_ring(image: Frame, center: Vector, contrast: u8, peak: u16) -> Bool {
@@ -62,10 +88,7 @@ fn is_above_ring(image: Frame, center: Vector, contrast: u8, peak: u16) -> Bool 
   }
 
   ring = ring_at(image, center).sorted()
-  if ring.is_empty() { return false }
-
-  // The highest and the lowest eighth may be bad pixels, or another star.
-  (low, high) = (Int(ring[ring.size / 8]), Int(ring[ring.size - 1 - ring.size / 8]))
+  (low, high) = usual_range(ring) else return false
   bar = high + max(contrast * (high - low), (peak - high) / max_sharpness)
   core = core_at(image, center)
   spec below = ring.size - ring.size / 8

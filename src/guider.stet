@@ -24,7 +24,8 @@ pub fn Guider.new(camera: Camera, mount: Motors) -> Guider { Guider { camera, mo
 // An answer that moves the telescope, or says that it's guiding, has enough stars behind it.
 pub spec fn Guider.has_grounds_for(self, given: Answer, image: Frame) -> Bool {
   if given.steps.ra != 0 or given.steps.dec != 0 or given.note.allows_steps() {
-    given.sighting is some(sighting) and sighting.is_supported(@homes, centers_in(image))
+    given.sighting is some(sighting)
+      and sighting.is_supported(@homes, centers_in(image, @camera.saturation))
   } else {
     true
   }
@@ -53,15 +54,15 @@ fn Guider.lock_on(edit self, image: Frame) -> Answer {
 }
 
 // Where the stars that may vote are.
-fn centers_in(image: Frame) -> List<Vector> {
+fn centers_in(image: Frame, saturation: u16) -> List<Vector> {
   claim every center in result { contrast.is_several_pixels(image, center) }
 
   centers = stars.find(image).filter(star => not star.is_cut_off).map(star => star.center)
-  centers.filter(center => contrast.is_visible(image, center))
+  centers.filter(center => contrast.is_visible(image, center, saturation))
 }
 
 fn Guider.follow(edit self, image: Frame) -> Answer {
-  seen = centers_in(image)
+  seen = centers_in(image, @camera.saturation)
   sighting = pattern.recognize(@homes, seen, image.pixels.size, @drift.last_shift) else {
     @drift.lose_sight()
     return Answer { note: if pattern.is_quorum(seen.size, @homes.size) { :lost } else { :clouded } }

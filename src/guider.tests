@@ -176,7 +176,7 @@ test "no hot pixel may vote, whatever its heat, its leak, its sensor and its sky
     }
 
     // The nebula's own top can pass for a soft star, as NOTES.md says.
-    for center in centers_in(starless.expose_on(sensor, seed)) {
+    for center in centers_in(starless.expose_on(sensor, seed), 60000) {
       expect backdrop == :nebula and field.all(place => place.distance_to(center) > 1.5)
     }
   }
