@@ -188,3 +188,9 @@ test "guide stars keep their votes when the air steadies and they sharpen" {
   for place in field { scene.add_star(place, peak, blur) }
   expect locked.answer(scene.expose()).sighting?.agreeing == 6
 }
+
+test "bright guide stars are followed when bad air swells them until their edges touch" {
+  var locked = locked_telescope().guider, scene = starry([])
+  for place in field { scene.add_star(place, 5000.0, 3.5) }
+  expect locked.answer(scene.expose()).note == :guiding
+}
