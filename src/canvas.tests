@@ -29,6 +29,16 @@ pub fn Canvas.add_star(edit self, center: Vector, peak: F64 = 3000.0, blur: F64 
   }
 }
 
+// A Moffat spot, which is about `width` wide at half its height. Like a real star, it has a halo.
+pub fn Canvas.add_haloed_star(edit self, center: Vector, peak: F64, width: F64) {
+  for y in 0..camera.height {
+    for x in 0..camera.width {
+      away = center.distance_to(Vector(F64(x), F64(y))) / width
+      @add_pixel(x, y, peak / (1.0 + away * away).powi(3))
+    }
+  }
+}
+
 // Each of its eight neighbors gets the share `leak` of its heat.
 pub fn Canvas.add_hot_pixel_at(edit self, place: Vector, heat: F64, leak: F64 = 0.0) {
   (x, y) = (place.x.round().to_int_clamped(), place.y.round().to_int_clamped())

@@ -194,3 +194,30 @@ test "bright guide stars are followed when bad air swells them until their edges
   for place in field { scene.add_star(place, 5000.0, 3.5) }
   expect locked.answer(scene.expose()).note == :guiding
 }
+
+// They all vote for the right shift, and a new guider would choose them all.
+fn expect_every_star(image: Frame, shift: Vector) {
+  var locked = locked_telescope().guider, fresh = Telescope().guider
+  sighting = locked.answer(image).sighting
+  expect sighting?.agreeing == 6
+  expect sighting is some(found) and found.shift.distance_to(shift) < 0.1
+  expect fresh.answer(image).sighting?.agreeing == 6
+}
+
+test "stars are told apart, however far their halos reach" {
+  var rng = random.new(each(0..100)), scene = starry([])
+  shift = Vector(4.0 * rng.float(), -4.0 * rng.float())
+  (peak, width) = (1000.0 * 50.0.pow(rng.float()), 2.0 + 5.0 * rng.float())
+  for place in field {
+    scene.add_haloed_star(place.plus(shift), peak / 3.0.pow(rng.float()), width)
+  }
+
+  expect_every_star(scene.expose_on(each(:even, :photons), 1), shift)
+}
+
+test "bright stars are told from any glow that joins them" {
+  shift = Vector(1.0, 0.5)
+  var scene = starry(field, shift, 6000.0)
+  scene.add_backdrop(each(Backdrop.all), each(100.0, 300.0, 1000.0))
+  expect_every_star(scene.expose_on(each(:even, :silent, :photons), 1), shift)
+}
