@@ -36,7 +36,8 @@ SPEC.md is a brief, so these are our decisions until the owner says otherwise.
 - Nor has one that's no brighter than the unevenness of the sky around it, as on a cloud's steep edge.
 - Nor has a sharp, faint one that's on a hot pixel, since it looks like that pixel's leak.
 - The sky is measured in tiles of about 32 pixels. Bright glow that curves sharply within a few tiles
-  can pull on the stars in it, or swallow them, and then they're neither chosen nor followed.
+  can pull on the stars in it, and hides those that are fainter than what it adds.
+- Stars whose light touches are told apart if it dips to half of the fainter one's between them.
 - A match is refused if another shift fits as well, or if unrelated stars would give one more than
   once in a thousand frames. So a few guide stars in a dense field may be reported as lost.
 - A large error is corrected by about half in each answer, and a small one by about a quarter.

@@ -10,6 +10,11 @@ pub data Camera { width: Side, height: Side, saturation: u16 }
 
 pub fn Camera.frame_bytes(self) -> Size { @width * @height * bytes_per_pixel }
 
+// The 3 by 3 block around a pixel, including the pixel itself.
+pub const block = [(-1, -1), (0, -1), (1, -1), (-1, 0), (0, 0), (1, 0), (-1, 1), (0, 1), (1, 1)]
+
+pub data Pixel { x: Int, y: Int }
+
 // The pixels are in rows, from the first to the last.
 pub data Frame { width: Side, height: Side, pixels: List<u16> } where pixels.size == width * height
 
@@ -27,6 +32,14 @@ pub fn Frame.at(self, x: Int, y: Int) -> Int {
   require @has(x, y)
 
   @pixels[y * @width + x]
+}
+
+// Where the pixel is in `pixels`.
+pub fn Frame.index_of(self, pixel: Pixel) -> Int {
+  require @has(pixel.x, pixel.y)
+  claim 0 <= result < @pixels.size
+
+  pixel.y * @width + pixel.x
 }
 
 test "a frame is read in rows, with the low byte first" {

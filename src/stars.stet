@@ -1,23 +1,19 @@
 // Finds the stars in a frame, and measures them.
-import ./frame { Frame }
+import ./averages { median }
+import ./frame { Frame, Pixel, block }
+import ./hills { Hill }
 import ./sky { Sky }
 import ./vector { Vector }
 
 // A pixel is bright if it's this many times the noise above the sky.
 const bright_sigmas = 2.5
 
-// How many lit pixels make a star. A larger patch is glare.
+// How many lit pixels make a star.
 const min_area = 4
-const max_area = 10_000
 
 // How many times brighter than its neighbors a pixel of a star can be. This allows for a star
 // that's 1.4 pixels wide at half its height.
 const max_sharpness = 4.0
-
-// The 3 by 3 block around a pixel, including the pixel itself.
-const block = [(-1, -1), (0, -1), (1, -1), (-1, 0), (0, 0), (1, 0), (-1, 1), (0, 1), (1, 1)]
-
-pub data Pixel { x: Int, y: Int }
 
 pub data Star {
   center: Vector,
@@ -57,19 +53,17 @@ pub fn find(image: Frame) -> List<Star> {
   claim every star in result { not (star.noise < 0.0) }
 
   background = Sky(image)
-  var found = List<Star>(), taken = List.filled(image.pixels.size, false)
-  for y in 0..image.height {
+  traced = hills.find(heights_of(image, background))
+  var found = List<Star>()
+  for whole in take traced {
     invariant every star in found { star.is_spread_out(image, background) }
     invariant every star in found { not (star.noise < 0.0) }
 
-    for x in 0..image.width {
-      if taken[y * image.width + x] or not is_lit(image, background, x, y) { continue }
-      var patch = flood(image, background, Pixel { x, y }, edit taken)
-      is_cut_off = patch.any(pixel => is_at_edge(image, pixel))
-      patch.retain(pixel => not is_at_edge(image, pixel))
-      if not (min_area <= patch.size <= max_area) { continue }
-      if measure(image, background, patch, is_cut_off) is some(star) { found.push(star) }
-    }
+    var hill = whole
+    is_cut_off = hill.pixels.any(pixel => is_at_edge(image, pixel))
+    hill.pixels.retain(pixel => not is_at_edge(image, pixel))
+    if hill.pixels.size < min_area { continue }
+    if measure(image, background, hill, is_cut_off) is some(star) { found.push(star) }
   }
 
   found.sort_by(star => -star.flux)
@@ -98,46 +92,39 @@ fn is_at_edge(image: Frame, pixel: Pixel) -> Bool {
   not (0 < pixel.x < image.width - 1 and 0 < pixel.y < image.height - 1)
 }
 
-// Returns the lit pixels that are joined to `seed`, and marks them as taken.
-fn flood(image: Frame, background: Sky, seed: Pixel, edit taken: [Bool]) -> List<Pixel> {
-  require background.is_size_of(image), taken.size == image.pixels.size, image.has(seed.x, seed.y)
-  claim terminates
-  claim if has_bright_neighbors(image, background, seed.x, seed.y) {
-    every pixel in result { has_bright_neighbors(image, background, pixel.x, pixel.y) }
-  }
+// How far the middle value of each pixel's block is above the sky, or 0 if the pixel isn't lit.
+// That value hardly changes with a hot pixel, with noise or with a color filter.
+fn heights_of(image: Frame, background: Sky) -> Frame {
+  require background.is_size_of(image)
 
-  var patch: List<Pixel> = [seed], done = 0
-  taken[seed.y * image.width + seed.x] = true
-  while done < patch.size {
-    // Each pixel that joins the patch is one less that's free.
-    decreases patch.size + taken.count(is_taken => not is_taken) - done
-    invariant every pixel in patch { image.has(pixel.x, pixel.y) }
-
-    spec total = patch.size + taken.count(is_taken => not is_taken)
-    for (dx, dy) in block {
-      invariant patch.size + taken.count(is_taken => not is_taken) == total
-
-      (x, y) = (patch[done].x + dx, patch[done].y + dy)
-      if image.has(x, y) and not taken[y * image.width + x] and is_lit(image, background, x, y) {
-        taken[y * image.width + x] = true
-        patch.push(Pixel { x, y })
-      }
-    }
-
-    done += 1
-  }
-
-  patch
+  pixels = List.filled_by(
+    image.pixels.size,
+    i => height_at(image, background, i % image.width, i / image.width),
+  )
+  Frame { width: image.width, height: image.height, pixels }
 }
 
-// Returns none if nothing bright is left of the patch once its hot pixels are mended.
-fn measure(image: Frame, background: Sky, take patch: List<Pixel>, is_cut_off: Bool) -> Star? {
+fn height_at(image: Frame, background: Sky, x: Int, y: Int) -> u16 {
+  require background.is_size_of(image), image.has(x, y)
+
+  if not is_lit(image, background, x, y) { return 0 }
+  values = block.filter_map(((dx, dy)) => if image.has(x + dx, y + dy) {
+    some(image.at(x + dx, y + dy))
+  } else {
+    none
+  })
+
+  u16((F64(median(values)) - background.level(x, y)).to_int_clamped(1, 65535))
+}
+
+// Returns none if nothing bright is left of the hill once its hot pixels are mended.
+fn measure(image: Frame, background: Sky, take hill: Hill, is_cut_off: Bool) -> Star? {
   require background.is_size_of(image)
-  proved require every pixel in patch { not is_at_edge(image, pixel) }
-  claim if result is some(star) { star.pixels == old patch and not (star.noise < 0.0) }
+  proved require every pixel in hill.pixels { not is_at_edge(image, pixel) }
+  claim if result is some(star) { star.pixels == (old hill).pixels and not (star.noise < 0.0) }
 
   var flux = 0.0, peak = 0.0, variance = 0.0, samples = List<Sample>()
-  for pixel in patch {
+  for pixel in hill.pixels {
     Pixel { x, y } = pixel
     light = starlight(image, background, pixel)
     noise = background.noise(x, y)
@@ -145,8 +132,8 @@ fn measure(image: Frame, background: Sky, take patch: List<Pixel>, is_cut_off: B
     peak = max(peak, F64(image.at(x, y)) - background.level(x, y))
     variance += noise * noise
 
-    // A pixel that's barely bright weighs nothing, so the center doesn't jump as it comes and goes.
-    weight = light - bright_sigmas * noise
+    // A pixel near the hill's foot weighs nothing, so the center doesn't jump as it comes and goes.
+    weight = light - F64(hill.foot) - bright_sigmas * noise
     if weight > 0.0 {
       samples.push(Sample { place: Vector(F64(x), F64(y)), weight })
     }
@@ -156,7 +143,10 @@ fn measure(image: Frame, background: Sky, take patch: List<Pixel>, is_cut_off: B
   center =
     Vector(weighted_mean(samples, place => place.x), weighted_mean(samples, place => place.y))
   spread = spread_of(samples, center)
-  Star { center, pixels: patch, flux, peak, noise: variance.sqrt(), spread, is_cut_off }
+
+  // A bell-shaped star has the same share of its light beyond the foot as of its height below it.
+  flux /= 1.0 - F64(hill.foot) / F64(hill.top)
+  Star { center, pixels: hill.pixels, flux, peak, noise: variance.sqrt(), spread, is_cut_off }
 }
 
 fn spread_of(samples: [Sample], center: Vector) -> Spread {

@@ -40,10 +40,14 @@ static = rng.randbytes(2 * SIDE * SIDE)
 spots = tiled(5, lambda x, y: 9001 if x < 3 and y < 3 else 1000)  # 167,000 stars
 mesh = tiled(16, lambda x, y: 9001 if x < 4 or y < 5 else 1000)  # one patch of 2 million pixels
 
+# Dark bands pull the measured sky down, so these spots stand on a glow that joins them.
+pimples = tiled(96, lambda x, y: 0 if y < 17 else 60000 if x % 4 < 2 and y % 4 < 3 else 9000)
+
 with server():
     controller = Controller(f"size={SIDE}x{SIDE} {MOTORS}")
     check(controller, "static", static, (0, 0, "too-few-stars"))
     check(controller, "spots", spots, (0, 0, "too-few-stars"))
+    check(controller, "pimples", pimples, (0, 0, "too-few-stars"))
     check(controller, "crowd", crowd, (0, 0, "locked"))
     check(controller, "crowd", crowd, (0, 0, "guiding"))
     check(controller, "spots", spots, (0, 0, "lost"))
