@@ -221,3 +221,19 @@ test "bright stars are told from any glow that joins them" {
   scene.add_backdrop(each(Backdrop.all), each(100.0, 300.0, 1000.0))
   expect_every_star(scene.expose_on(each(:even, :silent, :photons), 1), shift)
 }
+
+test "three guide stars among seven others are known again after a cloud" {
+  by_the_edge = [
+    Vector(6.0, 30.0),
+    Vector(6.0, 50.0),
+    Vector(35.0, 6.0),
+    Vector(6.0, 9.0),
+    Vector(80.0, 6.0),
+  ]
+  places = field[..3] + by_the_edge + [Vector(50.0, 45.0), Vector(60.0, 48.0)]
+  var telescope = Telescope()
+  expect telescope.look(places).sighting?.agreeing == 3
+  expect telescope.look([]).note == :clouded
+  telescope.knock(6.0, 0.0)
+  expect telescope.look(places).sighting?.agreeing == 3
+}
