@@ -237,3 +237,23 @@ test "three guide stars among seven others are known again after a cloud" {
   telescope.knock(6.0, 0.0)
   expect telescope.look(places).sighting?.agreeing == 3
 }
+
+// Most stars are faint, as in the real sky. Haze hides them, so they appear after the choice.
+test "whatever field it locks onto, it knows it again after a knock" {
+  var rng = random.new(each(0..60))
+  (count, clearness) = each((12, 1.0), (30, 1.0), (20, 0.05))
+  places = List.filled_by(count, _ => Vector(8.0 + 73.0 * rng.float(), 8.0 + 47.0 * rng.float()))
+  shift = Vector(6.0, 0.0)
+  var first = starry([]), later = starry([])
+  for i, place in places {
+    peak = if i < 4 { 5000.0 } else { 400.0 }
+    first.add_star(place, peak * clearness)
+    later.add_star(place.plus(shift), peak)
+  }
+
+  var fresh = Telescope().guider
+  if fresh.answer(first.expose(1)).note == :locked {
+    sighting = fresh.answer(later.expose(2)).sighting
+    expect sighting is some(found) and found.shift.distance_to(shift) < 0.3
+  }
+}
