@@ -5,19 +5,20 @@ import ./contrast
 import ./drift { Drift }
 import ./frame { Camera, Frame }
 import ./motors { Motors }
-import ./pattern { Sighting }
+import ./pattern { Pattern, Sighting }
 import ./stars
 import ./vector { Vector }
 
 pub type Guider {
   pub readonly camera: Camera,
   pub readonly motors: Motors,
-  homes: List<Vector> = [],  // where the guide stars were chosen, or empty until they have been
+  known: Pattern = Pattern {},  // empty until the guide stars have been chosen
   drift: Drift = Drift.new(),
 }
   claim @drift.is_bounded()
   // There are three to twelve guide stars, and no two are close.
-  claim @homes.is_empty() or (3 <= @homes.size <= 12 and choosing.are_apart(@homes))
+  claim @known.homes.is_empty()
+    or (3 <= @known.homes.size <= 12 and choosing.are_apart(@known.homes))
 
 pub fn Guider.new(camera: Camera, mount: Motors) -> Guider { Guider { camera, motors: mount } }
 
@@ -25,7 +26,7 @@ pub fn Guider.new(camera: Camera, mount: Motors) -> Guider { Guider { camera, mo
 pub spec fn Guider.has_grounds_for(self, given: Answer, image: Frame) -> Bool {
   if given.steps.ra != 0 or given.steps.dec != 0 or given.note.allows_steps() {
     given.sighting is some(sighting)
-      and sighting.is_supported(@homes, centers_in(image, @camera.saturation))
+      and sighting.is_supported(@known.homes, centers_in(image, @camera.saturation))
   } else {
     true
   }
@@ -36,20 +37,20 @@ pub fn Guider.answer(edit self, image: Frame) -> Answer {
   claim terminates
   claim result.is_safe(@motors.limit) and (old self).has_grounds_for(result, image)
   claim identical(@motors, old @motors) and @camera == old @camera
-  claim if (old @homes).is_empty() and not @homes.is_empty() {
-    identical(@homes, choosing.choose(image, @camera.saturation).map(star => star.center))
+  claim if (old @known.homes).is_empty() and not @known.homes.is_empty() {
+    identical(@known.homes, choosing.choose(image, @camera.saturation).map(star => star.center))
   }
 
   // Once the stars are chosen, nothing changes where they're brought back to.
-  claim if not (old @homes).is_empty() { identical(@homes, old @homes) }
+  claim if not (old @known.homes).is_empty() { identical(@known, old @known) }
 
-  if @homes.is_empty() { @lock_on(image) } else { @follow(image) }
+  if @known.homes.is_empty() { @lock_on(image) } else { @follow(image) }
 }
 
 fn Guider.lock_on(edit self, image: Frame) -> Answer {
   chosen = choosing.choose(image, @camera.saturation)
   if chosen.size < pattern.min_stars { return Answer { note: :too_few_stars } }
-  @homes = chosen.map(star => star.center)
+  @known = Pattern(chosen.map(star => star.center), centers_in(image, @camera.saturation))
   Answer { note: :locked, sighting: Sighting { shift: vector.zero, agreeing: chosen.size } }
 }
 
@@ -63,9 +64,11 @@ fn centers_in(image: Frame, saturation: u16) -> List<Vector> {
 
 fn Guider.follow(edit self, image: Frame) -> Answer {
   seen = centers_in(image, @camera.saturation)
-  sighting = pattern.recognize(@homes, seen, image.pixels.size, @drift.last_shift) else {
+  sighting = @known.recognize(seen, image.pixels.size, @drift.last_shift) else {
     @drift.lose_sight()
-    return Answer { note: if pattern.is_quorum(seen.size, @homes.size) { :lost } else { :clouded } }
+    return Answer {
+      note: if pattern.is_quorum(seen.size, @known.homes.size) { :lost } else { :clouded },
+    }
   }
 
   usual_note: Note = if @drift.is_in_sight { :guiding } else { :recovered }

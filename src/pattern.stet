@@ -19,8 +19,24 @@ pub const max_shift: F64 = F64(frame.max_side)
 // A match is only believed if unrelated stars would give one this seldom.
 const max_coincidence = 0.001
 
+// A second look at a doubtful match gives strangers many more ways to pass, so it's stricter.
+const max_second_chance = 0.00005
+
 // A search of the whole frame uses only this many of the brightest stars, which bounds its work.
 const max_searched = 1000
+
+// Only this many of the other stars are remembered.
+const max_landmarks = 24
+
+// `homes` are where the guide stars were chosen. `landmarks` are where that frame's other stars
+// were. They have no vote, but they show that a match is no coincidence.
+pub data Pattern { homes: List<Vector> = [], landmarks: List<Vector> = [] }
+
+// `seen` are all the stars in the frame, with the brightest first.
+pub fn Pattern.new(homes: [Vector], seen: [Vector]) -> Pattern {
+  others = seen.filter(star => not homes.any(home => agrees(home, star, vector.zero)))
+  Pattern { homes, landmarks: others.first_items(max_landmarks) }
+}
 
 // `agreeing` of the guide stars were seen about `shift` away from their homes.
 pub data Sighting { shift: Vector, agreeing: Int }
@@ -43,15 +59,14 @@ spec fn is_own_star(star: Vector, home: Vector, homes: [Vector], shift: Vector) 
   fits(star, home, shift) and homes.count(other => fits(star, other, shift)) == 1
 }
 
-// `homes` are where the guide stars were chosen. `seen` are the stars in a frame of `area` pixels,
-// with the brightest first. Returns none if it can't be sure of the pattern.
-pub fn recognize(homes: [Vector], seen: [Vector], area: Int, expected: Vector) -> Sighting? {
-  claim if result is some(sighting) { sighting.is_supported(homes, seen) }
+// `seen` are the stars in a frame of `area` pixels, with the brightest first. Returns none if it
+// can't be sure of the pattern.
+pub fn Pattern.recognize(self, seen: [Vector], area: Int, expected: Vector) -> Sighting? {
+  claim if result is some(sighting) { sighting.is_supported(@homes, seen) }
   claim if result is some(sighting) { sighting.shift.is_within(max_shift) }
 
   brightest = seen.first_items(max_searched)
-  search(homes, seen, area, expected, nearby)
-    else search(homes, brightest, area, expected, F64.infinity())
+  @search(seen, area, expected, nearby) else @search(brightest, area, expected, F64.infinity())
 }
 
 // Whether `count` of the guide stars are enough to move the telescope by.
@@ -60,16 +75,47 @@ pub fn is_quorum(count: Int, guide_stars: Size) -> Bool {
 }
 
 // Looks for the pattern at a shift within `reach` of `expected`.
-fn search(homes: [Vector], seen: [Vector], area: Int, expected: Vector, reach: F64) -> Sighting? {
-  claim if result is some(sighting) { sighting.is_supported(homes, seen) }
+fn Pattern.search(self, seen: [Vector], area: Int, expected: Vector, reach: F64) -> Sighting? {
+  claim if result is some(sighting) { sighting.is_supported(@homes, seen) }
 
-  shift = try best_shift(homes, seen, expected, reach)
-  agreeing = homes.count(home => seen.any(star => votes_for(home, star, homes, shift)))
-  proof no_more_votes_than_stars(homes, seen, shift)
-  is_sure = is_quorum(agreeing, homes.size)
+  shift = try best_shift(@homes, seen, expected, reach)
+  agreeing = @homes.count(home => seen.any(star => votes_for(home, star, @homes, shift)))
+  proof no_more_votes_than_stars(@homes, seen, shift)
+  sighting = Sighting { shift, agreeing }
+  is_sure = is_quorum(agreeing, @homes.size)
     and shift.is_within(max_shift)
-    and coincidences(agreeing, homes.size, seen.size, area, reach) <= max_coincidence
-  if is_sure { Sighting { shift, agreeing } } else { none }
+    and not @may_be_coincidence(sighting, seen, area, reach)
+  if is_sure { sighting } else { none }
+}
+
+fn Pattern.may_be_coincidence(
+  self,
+  found: Sighting,
+  seen: [Vector],
+  area: Int,
+  reach: F64,
+) -> Bool {
+  require 0 <= found.agreeing <= @homes.size
+
+  Sighting { shift, agreeing } = found
+  if coincidences(agreeing, @homes.size, seen.size, area, reach) <= max_coincidence { return false }
+
+  // It's still unlikely if it's among the brightest few stars, or if the landmarks fit too.
+  faintest =
+    seen.find_last_where(star => @homes.any(home => agrees(home, star, shift))) else return true
+  coincidences(agreeing, @homes.size, faintest + 1, area, reach)
+      * @chance_of_landmarks(seen, area, shift)
+    > max_second_chance
+}
+
+fn Pattern.landmarks_in_place(self, seen: [Vector], shift: Vector) -> Size {
+  @landmarks.count(landmark => seen.any(star => agrees(landmark, star, shift)))
+}
+
+// At most how likely unrelated stars would be to have so many landmarks in place.
+fn Pattern.chance_of_landmarks(self, seen: [Vector], area: Int, shift: Vector) -> F64 {
+  in_place = @landmarks_in_place(seen, shift)
+  min(subsets(in_place, @landmarks.size) * chance_of_agreeing(seen.size, area).powi(in_place), 1.0)
 }
 
 // A star that could be either of two guide stars votes for neither.
@@ -143,10 +189,19 @@ fn shared_shift(shifts: [Vector]) -> Vector {
 
 // About how many matches this good there would be within `reach`, among stars scattered at random.
 fn coincidences(agreeing: Size, guide_stars: Size, seen: Int, area: Int, reach: F64) -> F64 {
-  density = F64(seen) / F64(area)
-  stars_in_reach = min(density * pi * reach * reach, F64(seen))
-  chance_of_agreeing = density * pi * tolerance * tolerance
-  var subsets = 1.0
-  for i in 0..agreeing { subsets *= F64(guide_stars - i) / F64(i + 1) }
-  subsets * stars_in_reach * chance_of_agreeing.powi(agreeing - 1)
+  stars_in_reach = F64(seen) * min(pi * reach * reach / F64(area), 1.0)
+  subsets(agreeing, guide_stars) * stars_in_reach
+    * chance_of_agreeing(seen, area).powi(agreeing - 1)
+}
+
+// How likely it is that one of the stars happens to be at a given place.
+fn chance_of_agreeing(seen: Int, area: Int) -> F64 {
+  F64(seen) * pi * tolerance * tolerance / F64(area)
+}
+
+// How many ways there are to pick `size` things from `total`.
+fn subsets(size: Size, total: Size) -> F64 {
+  var ways = 1.0
+  for i in 0..size { ways *= F64(total - i) / F64(i + 1) }
+  ways
 }

@@ -7,8 +7,12 @@ fn shifted(places: [Vector], shift: Vector) -> List<Vector> {
   places.map(place => place.plus(shift))
 }
 
+fn scattered(count: Size, edit rng: random.Rng) -> List<Vector> {
+  List.filled_by(count, _ => Vector(96.0 * rng.float(), 64.0 * rng.float()))
+}
+
 fn look_for(homes: [Vector], seen: [Vector]) -> Sighting? {
-  recognize(homes, seen, area, vector.zero)
+  Pattern { homes }.recognize(seen, area, vector.zero)
 }
 
 test "the pattern is found at any shift, in any order, among strangers" (x: i8, y: i8, seed: u8) {
@@ -57,10 +61,18 @@ test "a crowd of unrelated stars isn't mistaken for the pattern" {
   homes = field[..each(3, 5, 6)]
   count = each(10, 40)
   var rng = random.new(1)
-  for _ in 0..100 {
-    seen = List.filled_by(count, _ => Vector(96.0 * rng.float(), 64.0 * rng.float()))
-    expect look_for(homes, seen) is none
+  for _ in 0..100 { expect look_for(homes, scattered(count, edit rng)) is none }
+}
+
+test "unrelated stars match three guide stars at most once in a thousand frames" {
+  (count, others) = (each(8, 20, 40), each(0, 5, 24))
+  var rng = random.new(1), matches = 0
+  for _ in 0..5000 {
+    known = Pattern(field[..3], scattered(others, edit rng))
+    if known.recognize(scattered(count, edit rng), area, vector.zero) is not none { matches += 1 }
   }
+
+  expect matches <= 5
 }
 
 test "one star can't vote for several guide stars" {
