@@ -85,3 +85,9 @@ test "one star can't vote for several guide stars" {
 test "nor can several stars make one guide star count twice" {
   expect look_for(field[..3], field[..2] + shifted(field[..2], Vector(0.5, 0.0))) is none
 }
+
+test "a row of stars that has slipped by one isn't held one star along" {
+  row = List.filled_by(4, i => Vector(F64(12 + 18 * i), 30.0))
+  shift = Vector(18.0, 0.0)
+  expect look_for(row, shifted(row, shift)) == Sighting { shift, agreeing: 4 }
+}
