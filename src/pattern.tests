@@ -91,3 +91,11 @@ test "a row of stars that has slipped by one isn't held one star along" {
   shift = Vector(18.0, 0.0)
   expect look_for(row, shifted(row, shift)) == Sighting { shift, agreeing: 4 }
 }
+
+test "any regular pattern that's all in view is found where it really is" {
+  (columns, rows) = each((4, 1), (7, 1), (12, 1), (3, 2), (3, 3), (4, 3))
+  grid = List.filled_by(columns * rows, i => Vector(F64(i % columns), F64(i / columns)).times(15.0))
+  shift = Vector(F64(each(-8..=8)), F64(each(-2..=2))).times(7.0)
+  sighting = Pattern { homes: grid }.recognize(shifted(grid, shift), 256 * 256, vector.zero)
+  expect sighting == Sighting { shift, agreeing: grid.size }
+}
