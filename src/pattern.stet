@@ -66,7 +66,18 @@ pub fn Pattern.recognize(self, seen: [Vector], area: Int, expected: Vector) -> S
   claim if result is some(sighting) { sighting.shift.is_within(max_shift) }
 
   brightest = seen.first_items(max_searched)
-  @search(seen, area, expected, nearby) else @search(brightest, area, expected, F64.infinity())
+  near = @search(seen, area, expected, nearby)
+  if near is some(found) and not @may_have_slipped(found, brightest) { return found }
+  @search(brightest, area, expected, F64.infinity()) else near
+}
+
+// Most of a regular pattern also fits one star along. Then more would fit if one guide star were
+// taken for another.
+fn Pattern.may_have_slipped(self, found: Sighting, seen: [Vector]) -> Bool {
+  slips = @homes.flat_map(from => @homes.map(to => to.minus(from)))
+  slips.any(
+    slip => shifts_near(@homes, seen, found.shift.plus(slip), tolerance).size > found.agreeing
+  )
 }
 
 // Whether `count` of the guide stars are enough to move the telescope by.
