@@ -257,3 +257,13 @@ test "whatever field it locks onto, it knows it again after a knock" {
     expect sighting is some(found) and found.shift.distance_to(shift) < 0.3
   }
 }
+
+test "a gust that ends under a cloud isn't corrected afterward" {
+  var telescope = locked_telescope()
+  telescope.knock(15.0, 0.0)
+  for _ in 0..3 { expect telescope.look().note == :limited }
+  expect telescope.look([]).note == :clouded
+  telescope.error = Vector(-1.0, 0.0)
+  _ = telescope.look()
+  expect telescope.error.length() < 1.0
+}
