@@ -69,3 +69,17 @@ test "what happened out of sight isn't learned as a rate" {
   tracked.observe(Vector(9.0, -4.0))
   expect tracked.rate == vector.zero
 }
+
+test "whatever gusts and clouds came before, stars that are well off are moved toward home" {
+  var tracked = Drift {}, rng = random.new(each(0..200))
+  longest = each(0.5, 2.0, 10.0)
+  for _ in 0..8 {
+    (distance, angle) = (3.0 * 20.0.pow(rng.float()), 6.3 * rng.float())
+    shift = Vector(angle.cos(), angle.sin()).times(distance)
+    if rng.chance(0.3) { tracked.lose_sight() }
+    tracked.observe(shift)
+    movement = tracked.wanted_movement().shortened_to(longest)
+    tracked.record_movement(movement)
+    expect shift.plus(movement).length() < distance
+  }
+}
