@@ -51,7 +51,10 @@ pub fn Drift.observe(edit self, shift: Vector) {
   claim @has_room_to_move()
 
   reach = shimmer_reach * @shimmer
-  expected = @offset.plus(@rate)
+
+  // What's left of an unfinished correction is forgotten if the stars are clearly nearer to home.
+  var expected = @offset.plus(@rate)
+  if shift.distance_to(expected) > shift.length() + reach { expected = vector.zero }
   error = shift.minus(expected)
   doubtful = error.shortened_to(reach)
   proof offset_is_bounded(expected.x, shift.x, doubtful.x)
