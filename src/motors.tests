@@ -20,3 +20,8 @@ test "a correction finds the steps of a movement, at any angle" (ra: i8, dec: i8
   steps = Steps { ra, dec }
   expect mount.correction(mount.movement(steps)) == Correction { steps, is_limited: false }
 }
+
+test "motors at a slant don't overshoot a small movement" {
+  mount = Motors.new(Vector(1.0, 0.0), Vector(0.9, 0.4), 20) else panic("they were refused")
+  expect mount.correction(Vector(0.1, -0.19)).steps == still
+}
