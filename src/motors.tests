@@ -1,3 +1,5 @@
+import random
+
 // The camera is mirrored, and a quarter of a turn from the motors.
 fn correction_for(x: F64, y: F64) -> (Int, Int, Bool) {
   mount = Motors.new(Vector(0.0, 0.1), Vector(0.5, 0.0), 20) else panic("they were refused")
@@ -24,4 +26,19 @@ test "a correction finds the steps of a movement, at any angle" (ra: i8, dec: i8
 test "motors at a slant don't overshoot a small movement" {
   mount = Motors.new(Vector(1.0, 0.0), Vector(0.9, 0.4), 20) else panic("they were refused")
   expect mount.correction(Vector(0.1, -0.19)).steps == still
+}
+
+test "no other whole steps come nearer than a correction's" {
+  var rng = random.new(each(0..300))
+  (turn, angle) = (6.3 * rng.float(), each(1.0, -1.0) * (0.35 + 2.44 * rng.float()))
+  ra_step = Vector(turn.cos(), turn.sin()).times(10.0.pow(rng.float()))
+  dec_step = Vector((turn + angle).cos(), (turn + angle).sin()).times(10.0.pow(rng.float()))
+  mount = Motors.new(ra_step, dec_step, 1000) else panic("they were refused")
+  wanted = Vector(rng.normal(), rng.normal()).times(3.0)
+  error = mount.movement(mount.correction(wanted).steps).distance_to(wanted)
+  for ra in -30..=30 {
+    for dec in -30..=30 {
+      expect error <= mount.movement(Steps { ra, dec }).distance_to(wanted)
+    }
+  }
 }
