@@ -50,9 +50,31 @@ pub fn Motors.correction(self, wanted: Vector) -> Correction {
   dec = @ra.cross(wanted) / @ra.cross(@dec)
   longer = max(ra.abs(), dec.abs())
   is_limited = longer.round() > F64(@limit)
-  share = if is_limited { F64(@limit) / longer } else { 1.0 }
+  if not is_limited {
+    return Correction { steps: @nearest_steps(ra, dec), is_limited }
+  }
+
+  share = F64(@limit) / longer
   steps = Steps { ra: @whole_steps(ra * share), dec: @whole_steps(dec * share) }
   Correction { steps, is_limited }
+}
+
+// Unless the axes are at a right angle, each motor can make up some of the other's rounding. At 20
+// degrees, the coarser one's best count is at most two from its rounded one.
+fn Motors.nearest_steps(self, ra: F64, dec: F64) -> Steps {
+  claim result.is_within(@limit)
+
+  var choices = List<Steps>()
+  for extra in [0.0, -1.0, 1.0, -2.0, 2.0] {
+    (whole_ra, whole_dec) = (@whole_steps(ra + extra), @whole_steps(dec + extra))
+    more_dec = @ra.times(ra - F64(whole_ra)).along(@dec)
+    more_ra = @dec.times(dec - F64(whole_dec)).along(@ra)
+    choices.push(Steps { ra: whole_ra, dec: @whole_steps(dec + more_dec) })
+    choices.push(Steps { ra: @whole_steps(ra + more_ra), dec: whole_dec })
+  }
+
+  wanted = @ra.times(ra).plus(@dec.times(dec))
+  choices.min_by(steps => @movement(steps).distance_to(wanted)) else panic("there are ten choices")
 }
 
 fn Motors.whole_steps(self, steps: F64) -> Int { steps.round().to_int_clamped(-@limit, @limit) }

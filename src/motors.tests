@@ -25,7 +25,8 @@ test "a correction finds the steps of a movement, at any angle" (ra: i8, dec: i8
 
 test "motors at a slant don't overshoot a small movement" {
   mount = Motors.new(Vector(1.0, 0.0), Vector(0.9, 0.4), 20) else panic("they were refused")
-  expect mount.correction(Vector(0.1, -0.19)).steps == still
+  expect mount.correction(Vector(0.1, -0.19)).steps == Steps { ra: 1, dec: -1 }
+  expect mount.correction(Vector(0.1, -0.18)).steps == still
 }
 
 test "no other whole steps come nearer than a correction's" {

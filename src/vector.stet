@@ -14,6 +14,11 @@ pub fn Vector.length(self) -> F64 { (@x * @x + @y * @y).sqrt() }
 // The signed area of the parallelogram that the two span.
 pub fn Vector.cross(self, other: Vector) -> F64 { @x * other.y - @y * other.x }
 
+// The multiple of `step` that comes nearest to this.
+pub fn Vector.along(self, step: Vector) -> F64 {
+  (@x * step.x + @y * step.y) / (step.x * step.x + step.y * step.y)
+}
+
 pub fn Vector.plus(self, other: Vector) -> Vector { Vector { x: @x + other.x, y: @y + other.y } }
 
 pub fn Vector.minus(self, other: Vector) -> Vector { Vector { x: @x - other.x, y: @y - other.y } }
