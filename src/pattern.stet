@@ -74,9 +74,12 @@ pub fn Pattern.recognize(self, seen: [Vector], area: Int, expected: Vector) -> S
 // Most of a regular pattern also fits one star along. Then more would fit if one guide star were
 // taken for another.
 fn Pattern.may_have_slipped(self, found: Sighting, seen: [Vector]) -> Bool {
-  slips = @homes.flat_map(from => @homes.map(to => to.minus(from)))
-  slips.any(
-    slip => shifts_near(@homes, seen, found.shift.plus(slip), tolerance).size > found.agreeing
+  if found.agreeing == @homes.size { return false }
+  places = @homes + @landmarks
+  slipped = @homes.flat_map(from => @homes.map(to => found.shift.plus(to.minus(from))))
+  slipped.any(
+    shift => count_in_place(@homes, seen, shift) > found.agreeing
+      and count_in_place(places, seen, shift) > count_in_place(places, seen, found.shift)
   )
 }
 
@@ -119,13 +122,14 @@ fn Pattern.may_be_coincidence(
     > max_second_chance
 }
 
-fn Pattern.landmarks_in_place(self, seen: [Vector], shift: Vector) -> Size {
-  @landmarks.count(landmark => seen.any(star => agrees(landmark, star, shift)))
+// How many of the places have a star where the shift puts them.
+fn count_in_place(places: [Vector], seen: [Vector], shift: Vector) -> Size {
+  places.count(place => seen.any(star => agrees(place, star, shift)))
 }
 
 // At most how likely unrelated stars would be to have so many landmarks in place.
 fn Pattern.chance_of_landmarks(self, seen: [Vector], area: Int, shift: Vector) -> F64 {
-  in_place = @landmarks_in_place(seen, shift)
+  in_place = count_in_place(@landmarks, seen, shift)
   min(subsets(in_place, @landmarks.size) * chance_of_agreeing(seen.size, area).powi(in_place), 1.0)
 }
 

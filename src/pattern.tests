@@ -99,3 +99,9 @@ test "any regular pattern that's all in view is found where it really is" {
   sighting = Pattern { homes: grid }.recognize(shifted(grid, shift), 256 * 256, vector.zero)
   expect sighting == Sighting { shift, agreeing: grid.size }
 }
+
+test "a row that's at home isn't moved along because its first star is hidden" {
+  row = List.filled_by(5, i => Vector(F64(12 + 18 * i), 30.0))
+  expect Pattern(row[..4], row).recognize(row[1..], area, vector.zero)
+    == Sighting { shift: vector.zero, agreeing: 3 }
+}
