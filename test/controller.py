@@ -10,9 +10,9 @@ PORT = int(os.environ["PORT"])
 
 
 @contextlib.contextmanager
-def server():
+def server(**settings):
     command = [os.environ["PROGRAM"], "--listen", f"127.0.0.1:{PORT}"]
-    with subprocess.Popen(command, stdout=subprocess.PIPE) as process:
+    with subprocess.Popen(command, stdout=subprocess.PIPE, env=os.environ | settings) as process:
         try:
             assert process.stdout.readline().startswith(b"listening")
             yield

@@ -1,5 +1,6 @@
 #!/usr/bin/env python3
 """Sends the largest frames, including the costliest that we know, and many telescopes at once."""
+import concurrent.futures
 import random
 import socket
 import time
@@ -35,9 +36,20 @@ def check(controller, name, frame, expected):
     assert answer == expected, (name, answer)
 
 
+def first_notes(frames):
+    """Sends each frame from a telescope of its own, all at once."""
+
+    def first_note(frame):
+        return Controller(f"size={SIDE}x{SIDE} {MOTORS}").ask(frame)[2]
+
+    with concurrent.futures.ThreadPoolExecutor(len(frames)) as pool:
+        return list(pool.map(first_note, frames))
+
+
 crowd = scattered(SIDE, 3000)
 static = rng.randbytes(2 * SIDE * SIDE)
 spots = tiled(5, lambda x, y: 9001 if x < 3 and y < 3 else 1000)  # 167,000 stars
+blocks = tiled(20, lambda x, y: 9001 if x % 4 < 3 and y % 5 < 3 else 1000)  # 210,000 stars
 mesh = tiled(16, lambda x, y: 9001 if x < 4 or y < 5 else 1000)  # one patch of 2 million pixels
 
 # Dark bands pull the measured sky down, so these spots stand on a glow that joins them.
@@ -69,3 +81,8 @@ with server():
         each.socket.shutdown(socket.SHUT_WR)  # Its frames are still owed their answers.
     for each in controllers:
         assert [each.receive(), each.receive()] == [(0, 0, "locked"), (0, -20, "limited")]
+
+# In a small container, there isn't the memory to measure them all at once.
+with server(STET_MEMORY="128M"):
+    notes = first_notes([crowd, static, spots, mesh, pimples] + [blocks] * 12)
+    assert notes == ["locked"] + ["too-few-stars"] * 16
