@@ -1,8 +1,10 @@
 // Handles one connection, which is one telescope: it reads each request, and sends its reply.
 import cores
 import net
+import runtime
 import tasks
 import server/listener { Connection }
+import server/slots
 import ./answer { Answer }
 import ./frame
 import ./guider { Guider }
@@ -13,6 +15,9 @@ const bad_command = "ERROR bad-command"
 
 // While it measures a frame, a connection holds a few copies of it, and lists of its lit pixels.
 const connection_memory = 32 * frame.max_side * frame.max_side * frame.bytes_per_pixel
+
+// Measuring the costliest frames that we know takes about this many times their size.
+const working_copies = 10
 
 pub const options: listener.Options = listener.Options {
   idle_timeout: 15m,  // A controller may pause while its main camera reads out.
@@ -148,11 +153,20 @@ fn read_frame(edit connection: Connection, edit session: Guider?, size: u64) -> 
 fn answer_aside(current: Guider, bytes: [u8]) -> (Guider, Answer)? {
   require bytes.size == current.camera.frame_bytes()
 
-  cores.compute(() => {
-    var draft = copy current
-    reply = draft.answer(draft.camera.decode(bytes))
-    (draft, reply)
+  // Frames take turns at a third of the process's memory. Any that ran out would go unanswered.
+  budget = memory_limit() / 3
+  try slots.run_when_free_by_size("frames", working_copies * bytes.size, budget, forever, () => {
+    cores.compute(() => {
+      var draft = copy current
+      reply = draft.answer(draft.camera.decode(bytes))
+      (draft, reply)
+    })
   })
+}
+
+fn memory_limit() -> Size {
+  bytes = runtime.read(:memory_limit) else return Size.max_items()
+  bytes.clamp(0, Size.max_items())
 }
 
 fn discard(edit connection: Connection, size: u64) {
