@@ -10,11 +10,21 @@ SPEC.md is a brief, so these are our decisions until the owner says otherwise.
   own, and holds them where it finds them.
 - **Is the limit for each motor, or for both together?** For each motor, in each answer.
 - **Does the controller make every movement, as it described?** We assume so, by the next frame or the
-  one after. A stuck motor is asked for more and more, up to the limit, and one that's described
-  backward drives the stars away until they're lost. Neither has a note of its own.
+  one after. Movements that come four frames late set the telescope swinging. A stuck motor is asked
+  for more and more, up to the limit, and once it's freed it can overshoot by twice the error. One
+  that's described backward drives the stars away until they're lost. None has a note of its own.
+  The alternative is for each frame to say which steps have been made.
 - **How soft may a guide star be?** Up to about 19 pixels wide, so that a defocused camera works. So a
   round, isolated knot of cloud or nebula that small can be chosen too. On a very quiet sensor, so
-  can the top of a somewhat wider one.
+  can the top of a somewhat wider one. A wider one can vote, if it's where a guide star should be.
+- **Should it be told of the camera's bad pixels?** It isn't, and judges them by their shape. So a solid
+  clump of 2 by 4 or 3 by 3 passes for a star. So does a hot pixel in a frame that isn't raw, but has
+  been smoothed. The alternative is for SETUP to bring a dark frame.
+- **Is a star isolated if its companion blends into it?** It is, unless it looks oval. So a companion
+  with an eighth of its light goes unnoticed within about two star widths. Asking for rounder stars
+  would also refuse those that wind or the optics have stretched.
+- **How small may a frame be?** SETUP takes 16 pixels a side, but three guide stars need about 32 by 32.
+  A frame that can't hold them is answered with `too-few-stars` all night. SETUP could refuse it.
 
 ## Rules that must always hold
 1. Every frame that I send gets exactly one answer, in the order I sent them.
@@ -29,8 +39,7 @@ SPEC.md is a brief, so these are our decisions until the owner says otherwise.
 - Guide stars come from the first frame that has three good ones, among its 500 brightest stars.
 - A guide star is round, at least 8 pixels from the edge, and 15 times as bright as its noise.
 - It also has to stand well above the pixels 8 away from it, so a faint, soft star is passed over.
-- A star is crowded if another with a tenth of its light is within 12 pixels. A companion that blends
-  into it only counts if it makes the star look oval.
+- A star is crowded if another with a tenth of its light is within 12 pixels.
 - A star less than about 1.5 pixels wide looks like a hot pixel, so such a camera needs defocusing.
 - A guide star that later saturates is still followed. One that the edge cuts off has no vote.
 - Nor has one that's no brighter than the unevenness of the sky around it, as on a cloud's steep edge.
@@ -46,4 +55,5 @@ SPEC.md is a brief, so these are our decisions until the owner says otherwise.
 - A large error is corrected by about half in each answer, and a small one by about a quarter.
 - When the limit applies, both motors are cut back alike, so the correction keeps its direction.
 - The drift's rate is learned for each frame and not each second, so frames should be evenly spaced.
+  It's only learned from two clear frames in a row, so the stars lag if every other one is clouded.
 - A frame of the wrong size is skipped, and the guide stars are kept.

@@ -88,7 +88,8 @@ connection, and so does silence for 15 minutes, or for a minute in the middle of
 - A request is only given up if the connection ends, or its work is canceled, as by a shutdown.
 
 The proofs don't cover time or memory. A connection is ended if it takes over 256 MB, or computes for
-10 s at a stretch. Staying under those is tested, on the costliest frames that we know.
+10 s at a stretch. Staying under those is tested, on the costliest frames that we know. So is that
+many of those frames at once are all answered by a process with 128 MB, since they take turns.
 
 **Steps are whole, and within the limit.** That's proved of the line that's sent, for the limit of the
 latest setup. So is that only `guiding`, `recovered` and `limited` come with any steps. Reading the
@@ -101,7 +102,9 @@ numbers from a request's line is only tested.
   they're chosen, the guider never changes the places that they're held at.
 
 The search for that shift isn't proved. Its votes are counted again on every frame, and a shift that's
-short of them, or longer than any frame, is refused.
+short of them, or longer than any frame, is refused. The proofs take the code's word for which stars
+a frame has, and for how distances are worked out. So it's only tested that a hot pixel has no vote
+when it leaks up to a tenth of its light into each neighbor.
 
 **A single bright pixel is never chosen.** It's proved that:
 - Nothing is chosen from an even sky of any level with one bright pixel on it.
@@ -109,15 +112,15 @@ short of them, or longer than any frame, is refused.
   eighths of the ring of pixels 8 away. So are those of any star that votes. This compares raw
   pixels, so it holds even if the sky is misjudged. Picking out those pixels is only tested.
 - A guide star is chosen with no saturated pixel, and with no other found star that has a tenth of
-  its light within 12 pixels.
+  its light within 12 pixels. Which pixels are its own, and telling two stars apart, is only tested.
 
-That noise, glow and hot pixels never add up to a star is only tested, on eleven kinds of sensor
-(among them clipped, 8-bit, banded and color) under six kinds of sky (among them vignetted, a cloud's
-edge and a nebula).
+That noise, glow and hot pixels aren't chosen is only tested, on eleven kinds of sensor (among them
+clipped, 8-bit, banded and color) under six kinds of sky (among them vignetted, a cloud's edge and a
+nebula). NOTES.md says what can still pass for a star.
 
 **The rest is only tested,** on simulated frames and never yet on a real camera's:
 - that good stars are found, centered, chosen and followed. A guider that never moved would satisfy
   all the proofs.
 - recognizing the pattern, and not mistaking other stars for it
-- that corrections bring the stars home, and pass on less than half of the shimmer
+- that corrections go the right way, bring the stars home, and pass on less than half of the shimmer
 - which note is given, and the `stars` and `shift` after it

@@ -27,6 +27,10 @@ pub fn Vector.times(self, factor: F64) -> Vector { Vector { x: @x * factor, y: @
 
 pub fn Vector.distance_to(self, other: Vector) -> F64 { @minus(other).length() }
 
+// The claims about distances use these too, so they couldn't show a slip here.
+expect Vector(4.0, -2.0).minus(Vector(1.0, 2.0)) == Vector(3.0, -4.0)
+expect Vector(4.0, -2.0).distance_to(Vector(1.0, 2.0)) == 5.0
+
 // The same direction, but no longer than `longest`.
 pub fn Vector.shortened_to(self, longest: F64) -> Vector {
   claim if @is_within(1e12) and 0.01 <= longest <= 1e12 {
