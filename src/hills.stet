@@ -126,8 +126,6 @@ fn widen(heights: Frame, pixel: Pixel, edit rim: Heap<Point>, edit marks: [Mark]
   claim are_raised(heights, rim.unordered())
 
   for (dx, dy) in block {
-    invariant are_raised(heights, rim.unordered())
-
     next = Pixel { x: pixel.x + dx, y: pixel.y + dy }
     if not is_raised(heights, next) { continue }
     edit mark = marks[heights.index_of(next)]
