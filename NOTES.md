@@ -1,30 +1,10 @@
 # Notes
 
 ## Open questions about the spec
-SPEC.md is a brief, so these are our decisions until the owner says otherwise.
-- **How few stars are too few?** Fewer than three, or no more than half of the guide stars. So a
-  field with only one or two usable stars is never guided.
-- **Should it choose new stars when the old ones stay lost?** It doesn't, since that would shift the
-  picture in the middle of an exposure. The controller asks for new ones by sending SETUP again.
-- **Should the guide stars outlive a dropped connection?** They don't. A new connection chooses its
-  own, and holds them where it finds them.
-- **Is the limit for each motor, or for both together?** For each motor, in each answer.
-- **Does the controller make every movement, as it described?** We assume so, by the next frame or the
-  one after. Movements that come four frames late set the telescope swinging. A stuck motor is asked
-  for more and more, up to the limit, and once it's freed it can overshoot by twice the error. One
-  that's described backward drives the stars away until they're lost. None has a note of its own.
-  The alternative is for each frame to say which steps have been made.
-- **How soft may a guide star be?** Up to about 19 pixels wide, so that a defocused camera works. So a
-  round, isolated knot of cloud or nebula that small can be chosen too. On a very quiet sensor, so
-  can the top of a somewhat wider one. A wider one can vote, if it's where a guide star should be.
-- **Should it be told of the camera's bad pixels?** It isn't, and judges them by their shape. So a solid
-  clump of 2 by 4 or 3 by 3 passes for a star. So does a hot pixel in a frame that isn't raw, but has
-  been smoothed. The alternative is for SETUP to bring a dark frame.
-- **Is a star isolated if its companion blends into it?** It is, unless it looks oval. So a companion
-  with an eighth of its light goes unnoticed within about two star widths. Asking for rounder stars
-  would also refuse those that wind or the optics have stretched.
-- **How small may a frame be?** SETUP takes 16 pixels a side, but three guide stars need about 32 by 32.
-  A frame that can't hold them is answered with `too-few-stars` all night. SETUP could refuse it.
+These are our decisions until the owner says otherwise.
+- **Should CALIBRATE try a step that's described as over 5 pixels long?** It halts instead, since that
+  one step could be four times as long, and so break the trials' bound of 20 pixels.
+- **What does a second CALIBRATE take as the description?** SETUP's values, and not the last results.
 
 ## Rules that must always hold
 1. Every frame that I send gets exactly one answer, in the order I sent them.
@@ -34,8 +14,24 @@ SPEC.md is a brief, so these are our decisions until the owner says otherwise.
 5. The stars are brought back to where they were chosen, even after they've been lost, and other
    stars aren't mistaken for them.
 6. The telescope follows real drift, and doesn't chase the shimmer of the air.
+7. Once it has halted, no motor moves until I send CALIBRATE or SETUP.
+8. Trial steps are like any others: whole, within the limit, and never ordered when too few stars agree.
 
 ## Other rules that a user would notice
+- Too few stars means fewer than three, or no more than half of the guide stars. So a field with only
+  one or two usable stars is never guided.
+- It never chooses new stars when the old ones stay lost. The controller asks for that by SETUP.
+- Guide stars don't outlive their connection. A new one chooses its own, and holds them where they are.
+- SETUP takes 16 pixels a side, but three guide stars need about 32 by 32. A frame that can't hold
+  them is answered with `too-few-stars` all night.
+- A guide star may be up to 15 pixels wide at half its height. From about 17 they're often passed
+  over, and at 19 a field seldom locks.
+- So a round, isolated knot of cloud or nebula that small can be chosen too. On a very quiet sensor, so
+  can the top of a somewhat wider one. A wider one can vote, if it's where a guide star should be.
+- Bad pixels are judged by their shape, with no dark frame. So a solid clump of 2 by 4 or 3 by 3 passes
+  for a star. So does a hot pixel in a frame that isn't raw, but has been smoothed.
+- A star whose companion blends into it counts as isolated, unless it looks oval. So a companion with
+  an eighth of its light goes unnoticed within about two star widths.
 - Guide stars come from the first frame that has three good ones, among its 500 brightest stars.
 - A guide star is round, at least 8 pixels from the edge, and 15 times as bright as its noise.
 - It also has to stand well above the pixels 8 away from it, so a faint, soft star is passed over.
@@ -57,3 +53,9 @@ SPEC.md is a brief, so these are our decisions until the owner says otherwise.
 - The drift's rate is learned for each frame and not each second, so frames should be evenly spaced.
   It's only learned from two clear frames in a row, so the stars lag if every other one is clouded.
 - A frame of the wrong size is skipped, and the guide stars are kept.
+- Each movement has to be made by the next frame or the one after. Movements that come four frames late
+  set the telescope swinging.
+- A motor that's reversed or stuck is halted. One whose steps are within 30% of their description isn't,
+  whether for shimmer, slack, a cloud or a single knock.
+- CALIBRATE ends within 150 frames in which enough stars agree, as `calibrated` or `halted`. Its trials
+  move one motor at a time, go at most 20 pixels, and stop short of losing the stars over the edge.
