@@ -12,6 +12,13 @@ test "a lone star is chosen, whether it's sharp or soft" {
   expect chosen_from(scene).size == 1
 }
 
+test "a star that's 15 pixels wide is chosen" {
+  var scene = Canvas()
+  center = middle.plus(Vector(each(-0.2, 0.0, 0.3), each(-0.4, 0.1)))
+  scene.add_star(center, each(1000.0, 30000.0), 15.0 / 2.355)
+  expect chosen_from(scene).size == 1
+}
+
 test "a star is saturated as soon as one pixel reaches the level" {
   var scene = Canvas()
   scene.add_star(Vector(48.0, 30.0), 3095.0)
