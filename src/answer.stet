@@ -10,6 +10,7 @@ pub table Note  | word: Str {
   guiding       | "guiding"        // enough of them agree
   recovered     | "recovered"      // they agree again, after being clouded or lost
   limited       | "limited"        // they agree, and the correction was cut to the limit
+  halted        | "halted"         // they agree, but the motors can't be trusted
   clouded       | "clouded"        // too few stars can be seen
   lost          | "lost"           // there are enough stars, but too few fit the pattern
 }

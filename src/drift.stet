@@ -42,8 +42,8 @@ pub spec fn Drift.has_room_to_move(self) -> Bool {
   @is_bounded() and @offset.is_within(1e10) and @last_shift.is_within(max_shift)
 }
 
-// The stars have just been chosen, so they're at home.
-pub fn Drift.new() -> Drift { Drift {} }
+// The stars have just been seen at `shift`, and nothing is known of how they move.
+pub fn Drift.new(shift: Vector = vector.zero) -> Drift { Drift { last_shift: shift } }
 
 // Takes in the stars' shift in a new frame.
 pub fn Drift.observe(edit self, shift: Vector) {

@@ -8,12 +8,17 @@ import ./motors { Motors }
 import ./pattern { Pattern, Sighting }
 import ./stars
 import ./vector { Vector }
+import ./watchdog { Watchdog }
+
+type Mode = guiding(Watchdog) | halted
 
 pub type Guider {
   pub readonly camera: Camera,
   pub readonly motors: Motors,
   known: Pattern = Pattern {},  // empty until the guide stars have been chosen
   drift: Drift = Drift.new(),
+  mode: Mode = :guiding(Watchdog.new()),
+  time: F64 = 0.0,  // how many frames have come, whether or not they could be used
 }
   claim @drift.is_bounded()
   // There are three to twelve guide stars, and no two are close.
@@ -21,6 +26,8 @@ pub type Guider {
     or (3 <= @known.homes.size <= 12 and choosing.are_apart(@known.homes))
 
 pub fn Guider.new(camera: Camera, mount: Motors) -> Guider { Guider { camera, motors: mount } }
+
+pub spec fn Guider.is_halted(self) -> Bool { @mode is :halted }
 
 // An answer that moves the telescope, or says that it's guiding, has enough stars behind it.
 pub spec fn Guider.has_grounds_for(self, given: Answer, image: Frame) -> Bool {
@@ -44,8 +51,17 @@ pub fn Guider.answer(edit self, image: Frame) -> Answer {
   // Once the stars are chosen, nothing changes where they're brought back to.
   claim if not (old @known.homes).is_empty() { identical(@known, old @known) }
 
+  // No frame ends a halt, or moves a motor during one.
+  claim if (old self).is_halted() or result.note is :halted {
+    @is_halted() and result.steps == motors.still
+  }
+
+  @count_frame()
   if @known.homes.is_empty() { @lock_on(image) } else { @follow(image) }
 }
+
+// The stars drift on during any frame, even one of the wrong size.
+pub fn Guider.count_frame(edit self) { @time += 1.0 }
 
 fn Guider.lock_on(edit self, image: Frame) -> Answer {
   chosen = choosing.choose(image, @camera.saturation)
@@ -71,10 +87,22 @@ fn Guider.follow(edit self, image: Frame) -> Answer {
     }
   }
 
+  :guiding(watch) = edit @mode else return @halt(sighting)
   usual_note: Note = if @drift.is_in_sight { :guiding } else { :recovered }
   @drift.observe(sighting.shift)
   correction = @motors.correction(@drift.wanted_movement())
-  @drift.record_movement(@motors.movement(correction.steps))
+  movement = @motors.movement(correction.steps)
+  @drift.record_movement(movement)
+  watch.record(@time, sighting.shift, movement)
+  if watch.sees_fault(@motors) { return @halt(sighting) }
   note: Note = if correction.is_limited { :limited } else { usual_note }
   Answer { note, steps: correction.steps, sighting }
+}
+
+fn Guider.halt(edit self, sighting: Sighting) -> Answer {
+  proved require sighting.shift.is_within(pattern.max_shift)
+
+  @mode = :halted
+  @drift = Drift(sighting.shift)
+  Answer { note: :halted, sighting }
 }

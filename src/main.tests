@@ -131,3 +131,23 @@ test "a shutdown doesn't wait for an idle controller" with scenarios {
     expect checkpoint().at - since.at < 1000
   })
 }
+
+// The stars move further off with each correction.
+fn run_away(connection: Str) -> Text {
+  _ = send(connection, setup)
+  var reply = ""
+  for id in 0..=7 { reply = send(connection, star_frame(id, 0.0, 1.5 * F64(id))) }
+  reply
+}
+
+test "a halt outlasts clouds, wrong frames and the stars' return, until a setup" with scenarios {
+  with_server(() => {
+    expect run_away("a") == "NUDGE 7 0 0 halted stars=6 shift=0.00,10.50\n"
+    expect send("a", blank_frame(8)) == "NUDGE 8 0 0 clouded\n"
+    expect send("a", blank_frame(9, 4)) == "NUDGE 9 0 0 wrong-size\n"
+    expect send("a", star_frame(10, 0.0, 0.0)) == "NUDGE 10 0 0 halted stars=6 shift=0.00,0.00\n"
+    expect send("a", star_frame(11, 3.0, 0.0)) == "NUDGE 11 0 0 halted stars=6 shift=3.00,0.00\n"
+    _ = send("a", concat([setup, star_frame(12, 0.0, 0.0)]))
+    expect send("a", star_frame(13, 1.0, 0.0)) == "NUDGE 13 -4 0 guiding stars=6 shift=1.00,0.00\n"
+  })
+}

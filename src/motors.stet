@@ -14,6 +14,8 @@ pub type Limit = Int where 1 <= it <= 1_000_000
 // No answer can move the stars by more pixels than this.
 pub const max_movement = 2.1e8
 
+pub type Motor = ra | dec
+
 // A movement of each motor. A negative one is backward.
 pub data Steps { ra: Int, dec: Int }
 
@@ -35,6 +37,12 @@ pub fn Motors.new(ra: Vector, dec: Vector, limit: Limit) -> Motors? {
     and shortest_step <= dec.length() <= longest_step
     and ra.cross(dec).abs() >= min_axis_sine * ra.length() * dec.length()
   if is_usable { Motors { ra, dec, limit } } else { none }
+}
+
+// How many pixels of a movement are along this motor's axis, when the rest is along the other's.
+pub fn Motors.part_along(self, motor: Motor, movement: Vector) -> F64 {
+  (own, other) = if motor is :ra { (@ra, @dec) } else { (@dec, @ra) }
+  own.length() * movement.cross(other) / own.cross(other)
 }
 
 // The steps for one answer. `is_limited` says that the limit cut them short.

@@ -139,6 +139,7 @@ fn read_frame(edit connection: Connection, edit session: Guider?, size: u64) -> 
 
   if size != u64(current.camera.frame_bytes()) {
     discard(edit connection, size)
+    current.count_frame()
     return Answer { note: :wrong_size }
   }
 
