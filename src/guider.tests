@@ -130,6 +130,14 @@ test "a stuck motor is answered all night, within the widest limit" {
   }
 }
 
+test "stars that no correction moves get a halt, and then no more steps" {
+  var stuck = locked_telescope().guider
+  adrift = starry(field, Vector(2.4, 1.8)).expose()
+  answers = List.filled_by(40, _ => stuck.answer(adrift))
+  expect answers[..20].all(given => given.steps.ra < 0)
+  expect answers[29..].all(given => given.note == :halted and given.steps == motors.still)
+}
+
 test "on every sensor and sky, it follows the stars, and not the hot pixels that a cloud leaves" {
   (sensor, backdrop) = (each(Sensor.all), each(Backdrop.all))
   var fresh = Telescope().guider

@@ -14,12 +14,25 @@ const max_strength = 1.3
 
 // Stars have run away once they're this far from home, if they climbed this much of the way.
 const runaway_distance = 10.0
-const runaway_climb = 4.5
+const runaway_climb = 3.5
+
+// Stars have stalled if they stay this far off, and gain no more than drift and shimmer could give.
+const stalled_offset = 1.25
+const stalled_progress = 1.8
+
+// A stuck motor seems to make less than this share of its movements. To judge that, the places that
+// it was sent to need this standard deviation, which is well beyond its slack.
+const stuck_share = 0.25
+const min_spread = 2.0
+
+// If a motor's direction is a little off, up to this share of its movement is along the other's
+// axis.
+const max_crosstalk = 0.25
 
 // Where the stars were in one frame, and the movement that its answer ordered.
 type Look { shift: Vector, ordered: Vector }
 
-// The same, along one motor's axis.
+// The same, along one motor's axis or away from home.
 type Reading { offset: F64, ordered: F64 }
 
 pub type Watchdog { looks: List<Look> = [], last_seen: F64 = 0.0 }
@@ -34,7 +47,8 @@ pub fn Watchdog.record(edit self, time: F64, shift: Vector, ordered: Vector) {
 
 pub fn Watchdog.sees_fault(self, mount: Motors) -> Bool {
   (ra, dec) = (@readings(mount, :ra), @readings(mount, :dec))
-  @has_run_away() and (is_reversed(ra) or is_reversed(dec))
+  (@has_run_away() and (has_climbed(ra) or has_climbed(dec)))
+    or (@looks.size == memory and (is_stuck(ra, dec) or is_stuck(dec, ra)))
 }
 
 fn Watchdog.readings(self, mount: Motors, motor: Motor) -> List<Reading> {
@@ -44,16 +58,18 @@ fn Watchdog.readings(self, mount: Motors, motor: Motor) -> List<Reading> {
   })
 }
 
-// Slanted axes magnify the shimmer in a reading, so this goes by the plain distance.
+// Slanted axes magnify the shimmer in a motor's readings, so this goes by the plain distance.
 fn Watchdog.has_run_away(self) -> Bool {
-  distances = @looks.map(look => look.shift.length())
-  latest = distances.last() else return false
-  rises = List.filled_by(distances.size - 1, i => distances[i + 1] - distances[i])
-  latest >= runaway_distance and climb(rises) >= runaway_climb
+  readings = @looks.map(look => Reading {
+    offset: look.shift.length(),
+    ordered: look.shift.plus(look.ordered).length() - look.shift.length(),
+  })
+
+  readings.last() is some(latest) and latest.offset >= runaway_distance and has_climbed(readings)
 }
 
-// Whether the stars have gone outward by more than the motor was asked to take them.
-fn is_reversed(readings: [Reading]) -> Bool {
+// Whether the stars have gone outward by well more than they were sent.
+fn has_climbed(readings: [Reading]) -> Bool {
   latest = readings.last() else return false
   outward = latest.offset.sign()
   var rises = List<F64>()
@@ -80,3 +96,50 @@ fn climb(rises: [F64]) -> F64 {
 
 expect climb([0.0, 50.0, 0.0]) == 0.0
 expect climb([-9.0, 1.0, 2.0, 4.0]) == 3.0
+
+fn is_stuck(readings: [Reading], other: [Reading]) -> Bool {
+  offsets = readings.map(reading => reading.offset)
+  if not has_stalled(offsets) or effort(readings) < max_crosstalk * effort(other) { return false }
+
+  // Where it had been sent by each frame. The last answer may be late, so half of that counts.
+  var places = List<(F64, F64)>(), sent = 0.0, latest = 0.0
+  for reading in readings {
+    places.push((sent - latest / 2.0, reading.offset))
+    latest = reading.ordered
+    sent += latest
+  }
+
+  // The stars didn't follow it, whichever frame a knock may have come before.
+  for knock in 0..places.size {
+    (before, after) = (response(places[..knock]), response(places[knock..]))
+    asked = before.asked + after.asked
+    is_plain = asked >= F64(places.size) * min_spread * min_spread
+      and before.made + after.made < stuck_share * asked
+    if not is_plain { return false }
+  }
+
+  true
+}
+
+fn effort(readings: [Reading]) -> F64 { readings.sum(reading => reading.ordered.abs()) }
+
+// A motor that holds the stars at home against a fast drift doesn't seem to move them either.
+fn has_stalled(offsets: [F64]) -> Bool {
+  outward = mean(offsets).sign()
+  quarters = offsets.chunks(memory / 4).map(quarter => outward * mean(quarter))
+  [first, _, _, last] = quarters else return false
+  quarters.all(offset => offset >= stalled_offset) and first - last <= stalled_progress
+}
+
+// `made / asked` is the slope of the line that best fits the offsets to the places.
+type Response { asked: F64, made: F64 }
+
+fn response(places: [(F64, F64)]) -> Response {
+  middle = mean(places.map(((sent, _)) => sent))
+  Response {
+    asked: places.sum(((sent, _)) => (sent - middle).powi(2)),
+    made: places.sum(((sent, offset)) => (sent - middle) * offset),
+  }
+}
+
+fn mean(values: [F64]) -> F64 { values.sum() / F64(values.size) }

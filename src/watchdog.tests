@@ -5,24 +5,24 @@ import ./rig { Rig, draw }
 // A telescope that's guided as the guider does it, from shifts in place of frames.
 type Night {
   rig: Rig,
+  described: Motors,
   drift: Drift = Drift.new(),
   watchdog: Watchdog = Watchdog.new(),
   time: F64 = 0.0,
 }
 
-fn Night.new(seed: Int) -> Night { Night { rig: Rig(seed) } }
+fn Night.new(seed: Int) -> Night { Night { rig: Rig(seed), described: Rig(seed).description() } }
 
 // Guides for some clear frames. Returns false as soon as it halts.
 fn Night.guide(edit self, frames: Int = 1) -> Bool {
-  mount = @rig.description()
   for _ in 0..frames {
     @time += 1.0
     shift = @rig.look()
     @drift.observe(shift)
-    steps = mount.correction(@drift.wanted_movement()).steps
-    @drift.record_movement(mount.movement(steps))
-    @watchdog.record(@time, shift, mount.movement(steps))
-    if @watchdog.sees_fault(mount) { return false }
+    steps = @described.correction(@drift.wanted_movement()).steps
+    @drift.record_movement(@described.movement(steps))
+    @watchdog.record(@time, shift, @described.movement(steps))
+    if @watchdog.sees_fault(@described) { return false }
     @rig.obey(steps)
   }
 
@@ -67,4 +67,59 @@ test "good motors aren't halted for a cloud and a knock, however close together"
   expect night.guide(rng.below(40))
   night.rig.knock(1000.0.pow(rng.float()))
   expect night.guide(120)
+}
+
+test "a stuck motor is halted within 30 frames of being 3 pixels off" {
+  var night = Night(each(0..200))
+  motor = each(Motor.all)
+  expect night.guide(night.rig.rng.below(100))
+  night.rig.axes[Int(motor)].strength = 0.0
+  while night.time < 1000.0 and night.guide() {
+    if night.described.part_along(motor, night.rig.error()).abs() >= 3.0 {
+      expect not night.guide(29)
+      break
+    }
+  }
+}
+
+test "so it is when a knock puts the stars there, and the drift then brings them back" {
+  var night = Night(each(0..200))
+  along = night.rig.axes[1].step.times(1.0 / night.rig.axes[1].step.length())
+  night.rig.rate = along.times(each(-0.05, 0.0))
+  expect night.guide(100)
+  night.rig.axes[1].strength = 0.0
+  night.rig.drifted = along.times(each(3.1, 20.0)).minus(night.rig.driven())
+  expect not night.guide(30)
+}
+
+test "a good motor isn't halted for hours of a fast drift, or of gear error" {
+  var night = Night(each(0..10))
+  (steady, wobble) = each((0.5, 0.0), (0.0, 0.2))
+  for frame in 0..3000 {
+    night.rig.rate = night.rig.axes[0].step.times(
+      (steady + wobble * (F64(frame) / 25.0).sin()) / night.rig.axes[0].step.length()
+    )
+    expect night.guide()
+  }
+}
+
+test "nor for a knock, if its direction is described a few degrees off" {
+  var night = Night(each(0..200))
+  (ra, dec) = (rig.heading(0.0).times(0.1), rig.heading(1.57).times(0.1))
+  night.described = Motors.new(ra, dec, each(10, 50)) else panic("they were refused")
+  night.rig.axes[0].step = rig.heading(draw(edit night.rig.rng, -0.15, 0.15)).times(0.1)
+  night.rig.axes[1].step = rig.heading(draw(edit night.rig.rng, 1.42, 1.72)).times(0.1)
+  night.rig.knock(300.0 * night.rig.rng.float())
+  expect night.guide(100)
+}
+
+// The coarse motor's share of a limited answer rounds to nothing, so the other leads them outward.
+test "nor when rounding sends far stars further off for a while" {
+  var night = Night(each(0..100))
+  night.rig.axes[0].step = Vector(4.0, 0.0)
+  night.rig.axes[1].step = rig.heading(0.36)
+  night.rig.limit = 1
+  night.described = night.rig.description()
+  night.rig.knock(500.0)
+  expect night.guide(60)
 }
