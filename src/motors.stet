@@ -39,6 +39,10 @@ pub fn Motors.new(ra: Vector, dec: Vector, limit: Limit) -> Motors? {
   if is_usable { Motors { ra, dec, limit } } else { none }
 }
 
+pub fn Motors.step(self, motor: Motor) -> Vector {
+  if motor is :ra { @ra } else { @dec }
+}
+
 // How many pixels of a movement are along this motor's axis, when the rest is along the other's.
 pub fn Motors.part_along(self, motor: Motor, movement: Vector) -> F64 {
   (own, other) = if motor is :ra { (@ra, @dec) } else { (@dec, @ra) }

@@ -29,6 +29,9 @@ const min_spread = 2.0
 // axis.
 const max_crosstalk = 0.25
 
+// Stars swing if they go this far to both sides, beyond the two steps that a coarse motor may hunt.
+const min_swing = 4.0
+
 // Where the stars were in one frame, and the movement that its answer ordered.
 type Look { shift: Vector, ordered: Vector }
 
@@ -47,8 +50,12 @@ pub fn Watchdog.record(edit self, time: F64, shift: Vector, ordered: Vector) {
 
 pub fn Watchdog.sees_fault(self, mount: Motors) -> Bool {
   (ra, dec) = (@readings(mount, :ra), @readings(mount, :dec))
-  (@has_run_away() and (has_climbed(ra) or has_climbed(dec)))
-    or (@looks.size == memory and (is_stuck(ra, dec) or is_stuck(dec, ra)))
+  if @has_run_away() and (has_climbed(ra) or has_climbed(dec)) { return true }
+  if @looks.size < memory { return false }
+  is_stuck(ra, dec)
+    or is_stuck(dec, ra)
+    or is_swinging(ra, mount.step(:ra).length())
+    or is_swinging(dec, mount.step(:dec).length())
 }
 
 fn Watchdog.readings(self, mount: Motors, motor: Motor) -> List<Reading> {
@@ -140,6 +147,24 @@ fn response(places: [(F64, F64)]) -> Response {
     asked: places.sum(((sent, _)) => (sent - middle).powi(2)),
     made: places.sum(((sent, offset)) => (sent - middle) * offset),
   }
+}
+
+// A motor that's far too strong overshoots again and again. A good one's swings die down quickly.
+fn is_swinging(readings: [Reading], step_length: F64) -> Bool {
+  swings = readings.chunks(memory / 4).map(quarter => swing_of(quarter))
+  swings.all(swing => swing >= min_swing + 2.0 * step_length)
+    and every i in 1..swings.size { swings[i] >= swings[i - 1] / 2.0 }
+}
+
+// How far the stars went to both sides of home.
+fn swing_of(readings: [Reading]) -> F64 {
+  var ahead = 0.0, behind = 0.0
+  for reading in readings {
+    ahead = max(ahead, reading.offset)
+    behind = max(behind, -reading.offset)
+  }
+
+  min(ahead, behind)
 }
 
 fn mean(values: [F64]) -> F64 { values.sum() / F64(values.size) }

@@ -92,6 +92,18 @@ test "so it is when a knock puts the stars there, and the drift then brings them
   expect not night.guide(30)
 }
 
+test "a motor that's far too strong is halted once it swings the stars about" {
+  var night = Night(each(0..50))
+  night.rig.axes[each(0..2)].strength = each(3.0, 4.0)
+  night.rig.lateness = 1.0
+  night.rig.axes[0].step = Vector(0.1, 0.0)
+  night.rig.axes[1].step = Vector(0.0, 0.1)
+  night.rig.limit = 50
+  night.described = night.rig.description()
+  night.rig.drifted = Vector(3.0, 3.0)
+  expect not night.guide(60)
+}
+
 test "a good motor isn't halted for hours of a fast drift, or of gear error" {
   var night = Night(each(0..10))
   (steady, wobble) = each((0.5, 0.0), (0.0, 0.2))
