@@ -155,7 +155,7 @@ proof fn no_more_votes_than_stars(homes: [Vector], seen: [Vector], shift: Vector
   }
 }
 
-fn agrees(home: Vector, star: Vector, shift: Vector) -> Bool {
+pub fn agrees(home: Vector, star: Vector, shift: Vector) -> Bool {
   star.minus(home).distance_to(shift) <= tolerance
 }
 

@@ -1,0 +1,46 @@
+// How far the stars can move before the frame's edge leaves too few of them.
+import ./frame { Frame }
+import ./pattern
+import ./stars { Star }
+import ./vector { Vector }
+
+// A star is cut off once it lights the outermost pixel, and its outline may grow by one as it
+// moves.
+const border = 2.0
+
+// The pixels that one star can move each way, and not be cut off.
+pub data Margins { left: F64, right: F64, up: F64, down: F64 }
+
+// `margins` are those of the guide stars that are in sight.
+pub data Room { margins: List<Margins>, guide_stars: Size }
+
+// `seen` are the frame's stars, among which the guide stars are `shift` from their homes.
+pub fn Room.new(image: Frame, seen: [Star], homes: [Vector], shift: Vector) -> Room {
+  margins = homes.filter_map(home => {
+    star = try seen.first_where(found => pattern.agrees(home, found.center, shift))
+    margins_of(star, image)
+  })
+
+  Room { margins, guide_stars: homes.size }
+}
+
+fn margins_of(star: Star, image: Frame) -> Margins? {
+  columns = star.pixels.map(pixel => F64(pixel.x))
+  rows = star.pixels.map(pixel => F64(pixel.y))
+  Margins {
+    left: (try columns.min()) - border,
+    right: F64(image.width - 1) - border - (try columns.max()),
+    up: (try rows.min()) - border,
+    down: F64(image.height - 1) - border - (try rows.max()),
+  }
+}
+
+// How far from the edge enough stars would still be after a movement. It's negative if they'd be
+// lost.
+pub fn Room.clearance(self, movement: Vector) -> F64 {
+  Vector { x, y } = movement
+  gaps =
+    @margins.map(star => min(min(star.left + x, star.right - x), min(star.up + y, star.down - y)))
+  kept = gaps.filter(gap => pattern.is_quorum(gaps.count(other => other >= gap), @guide_stars))
+  kept.max() else -F64.infinity()
+}
