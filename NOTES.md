@@ -2,8 +2,8 @@
 
 ## Open questions about the spec
 These are our decisions until the owner says otherwise.
-- **Should CALIBRATE try a step that's described as over 5 pixels long?** It halts instead, since that
-  one step could be four times as long, and so break the trials' bound of 20 pixels.
+- **Should CALIBRATE try a step that's described as over 4.75 pixels long?** It halts instead, since
+  that one step could be four times as long, and with a pixel of slack break the trials' bound of 20 pixels.
 - **What does a second CALIBRATE take as the description?** SETUP's values, and not the last results.
 
 ## Rules that must always hold

@@ -6,12 +6,22 @@ import ./vector { Vector }
 const ordinary_shimmer = 0.3
 pub const ordinary_drift = 0.05
 
+// This weighs against a drift that's faster than an ordinary one.
+const drift_penalty: F64 = (ordinary_shimmer / ordinary_drift).powi(2)
+
+// A knock is believed if it's this many times what shimmer could account for.
+const knock_sigmas = 4.5
+
 // The stars' shift once the motor had made `steps` in all. A leg is a stretch in which it didn't
 // reverse, so samples of one leg have no slack between them.
 pub data Sample { leg: F64, time: F64, steps: F64, shift: Vector }
 
 // One step's movement, and how many pixels that may be off by.
 pub data Estimate { step: Vector, doubt: F64 }
+
+// `misfit` is the sum of the squares that it leaves unexplained. `movements` counts the legs that
+// are at least a fifth as long as the longest.
+type Fit { estimate: Estimate, misfit: F64, shimmer: F64, movements: Size }
 
 // The samples are in order of time. The doubt is one standard deviation.
 pub fn fit(samples: [Sample]) -> Estimate? {
@@ -20,7 +30,13 @@ pub fn fit(samples: [Sample]) -> Estimate? {
     samples.size,
     knock => solve(legs_of(samples[..knock]) + legs_of(samples[knock..])),
   )
-  fits.filter(estimate => estimate.doubt.is_finite()).min_by(estimate => estimate.doubt)
+  calm = try fits.first()
+  knocked = try fits.filter(tried => tried.movements > 0).min_by(tried => tried.misfit)
+  is_knocked = calm.misfit - knocked.misfit > (knock_sigmas * knocked.shimmer).powi(2)
+  best = if is_knocked { knocked } else { calm }
+
+  // It takes a second movement to show that the first wasn't partly a knock.
+  if best.movements >= 2 { best.estimate } else { none }
 }
 
 // Each leg's samples, measured from that leg's mean.
@@ -40,28 +56,32 @@ fn legs_of(samples: [Sample]) -> List<List<Sample>> {
 }
 
 // Fits `shift = step * steps + rate * time` by least squares.
-fn solve(legs: [List<Sample>]) -> Estimate {
+fn solve(legs: [List<Sample>]) -> Fit {
   samples = legs.flatten()
   by_steps = total(samples, sample => sample.steps)
   by_time = total(samples, sample => sample.time)
   steps_steps = samples.sum(sample => sample.steps * sample.steps)
   steps_time = samples.sum(sample => sample.steps * sample.time)
-
-  // The second term says that the drift is likely to be an ordinary one.
-  time_time =
-    samples.sum(sample => sample.time * sample.time) + (ordinary_shimmer / ordinary_drift).powi(2)
+  time_time = samples.sum(sample => sample.time * sample.time) + drift_penalty
   scale = 1.0 / (steps_steps * time_time - steps_time * steps_time)
   step = by_steps.times(time_time).minus(by_time.times(steps_time)).times(scale)
   rate = by_time.times(steps_steps).minus(by_steps.times(steps_time)).times(scale)
 
-  misfit = samples.sum(
-    sample => step.times(sample.steps)
-      .plus(rate.times(sample.time))
-      .distance_to(sample.shift)
-      .powi(2)
-  )
-  shimmer = (misfit / F64(2 * max(samples.size - legs.size - 2, 1))).sqrt()
-  Estimate { step, doubt: max(shimmer, ordinary_shimmer) * (time_time * scale).sqrt() }
+  var misfit = drift_penalty * rate.length().powi(2)
+  for sample in samples {
+    expected = step.times(sample.steps).plus(rate.times(sample.time))
+    misfit += expected.distance_to(sample.shift).powi(2)
+  }
+
+  freedom = F64(2 * max(samples.size - legs.size - 2, 1))
+  shimmer = max((misfit / freedom).sqrt(), ordinary_shimmer)
+  spans = legs.map(leg => leg.sum(sample => sample.steps.abs()) / F64(leg.size))
+  Fit {
+    estimate: Estimate { step, doubt: shimmer * (time_time * scale).sqrt() },
+    misfit,
+    shimmer,
+    movements: spans.count(span => span > 0.1 and spans.all(other => other <= 5.0 * span)),
+  }
 }
 
 fn total(samples: [Sample], weight: fn(Sample) -> F64) -> Vector {
