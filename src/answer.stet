@@ -1,5 +1,5 @@
 // What the controller is told about one frame.
-import ./motors { Steps }
+import ./motors { Motors, Steps }
 import ./pattern { Sighting }
 
 pub table Note  | word: Str {
@@ -10,14 +10,23 @@ pub table Note  | word: Str {
   guiding       | "guiding"        // enough of them agree
   recovered     | "recovered"      // they agree again, after being clouded or lost
   limited       | "limited"        // they agree, and the correction was cut to the limit
+  calibrating   | "calibrating"    // they agree, and the steps are a trial
+  calibrated    | "calibrated"     // they agree, and the motors have just been measured
   halted        | "halted"         // they agree, but the motors can't be trusted
   clouded       | "clouded"        // too few stars can be seen
   lost          | "lost"           // there are enough stars, but too few fit the pattern
 }
 
-pub spec fn Note.allows_steps(self) -> Bool { self is :guiding | :recovered | :limited }
+pub spec fn Note.allows_steps(self) -> Bool {
+  self is :guiding | :recovered | :limited | :calibrating
+}
 
-pub data Answer { note: Note, steps: Steps = motors.still, sighting: Sighting? = none }
+pub data Answer {
+  note: Note,
+  steps: Steps = motors.still,
+  sighting: Sighting? = none,
+  measured: Motors? = none,
+}
 
 // Its steps are within the limit, and there are none unless its note says that stars agree.
 pub spec fn Answer.is_safe(self, limit: Int) -> Bool {

@@ -1,33 +1,43 @@
 // Guides one telescope: it chooses the stars, and then answers each frame with a correction.
 import ./answer { Answer, Note }
+import ./calibration { Calibration }
 import ./choosing
 import ./contrast
 import ./drift { Drift }
 import ./frame { Camera, Frame }
 import ./motors { Motors }
 import ./pattern { Pattern, Sighting }
-import ./stars
+import ./room { Room }
+import ./stars { Star }
 import ./vector { Vector }
 import ./watchdog { Watchdog }
 
-type Mode = guiding(Watchdog) | halted
+type Mode = guiding(Watchdog) | calibrating(Calibration) | halted
 
 pub type Guider {
   pub readonly camera: Camera,
-  pub readonly motors: Motors,
+  pub readonly motors: Motors,  // as last measured, or else as described
+  described: Motors,
   known: Pattern = Pattern {},  // empty until the guide stars have been chosen
   drift: Drift = Drift.new(),
   mode: Mode = :guiding(Watchdog.new()),
   time: F64 = 0.0,  // how many frames have come, whether or not they could be used
 }
-  claim @drift.is_bounded()
+  claim @drift.is_bounded() and @motors.limit == @described.limit
   // There are three to twelve guide stars, and no two are close.
   claim @known.homes.is_empty()
     or (3 <= @known.homes.size <= 12 and choosing.are_apart(@known.homes))
 
-pub fn Guider.new(camera: Camera, mount: Motors) -> Guider { Guider { camera, motors: mount } }
+pub fn Guider.new(camera: Camera, mount: Motors) -> Guider {
+  Guider { camera, motors: mount, described: mount }
+}
 
 pub spec fn Guider.is_halted(self) -> Bool { @mode is :halted }
+
+// It's 0 unless the motors are being measured.
+pub spec fn Guider.trial_frames_left(self) -> Int {
+  if @mode is :calibrating(trials) { trials.frames_left } else { 0 }
+}
 
 // An answer that moves the telescope, or says that it's guiding, has enough stars behind it.
 pub spec fn Guider.has_grounds_for(self, given: Answer, image: Frame) -> Bool {
@@ -56,8 +66,27 @@ pub fn Guider.answer(edit self, image: Frame) -> Answer {
     @is_halted() and result.steps == motors.still
   }
 
+  // A trial moves one motor at most, and leaves a frame for the measuring to end in.
+  claim if result.note is :calibrating {
+    (result.steps.ra == 0 or result.steps.dec == 0)
+      and 1 <= @trial_frames_left() < (old self).trial_frames_left()
+  } else {
+    @trial_frames_left() <= (old self).trial_frames_left()
+  }
+
   @count_frame()
   if @known.homes.is_empty() { @lock_on(image) } else { @follow(image) }
+}
+
+// Starts measuring the motors afresh. Returns false if there are no guide stars to measure them by.
+pub fn Guider.calibrate(edit self) -> Bool {
+  claim result == not @known.homes.is_empty()
+  claim identical(@known, old @known) and identical(@motors, old @motors)
+  claim if result { @trial_frames_left() == 150 } else { identical(self, old self) }
+
+  if @known.homes.is_empty() { return false }
+  @mode = :calibrating(Calibration(@described))
+  true
 }
 
 // The stars drift on during any frame, even one of the wrong size.
@@ -74,18 +103,40 @@ fn Guider.lock_on(edit self, image: Frame) -> Answer {
 fn centers_in(image: Frame, saturation: u16) -> List<Vector> {
   claim every center in result { contrast.is_several_pixels(image, center) }
 
-  centers = stars.find(image).filter(star => not star.is_cut_off).map(star => star.center)
-  centers.filter(center => contrast.is_visible(image, center, saturation))
+  voters_in(image, saturation).map(star => star.center)
+}
+
+fn voters_in(image: Frame, saturation: u16) -> List<Star> {
+  stars.find(image)
+    .filter(star => not star.is_cut_off and contrast.is_visible(image, star.center, saturation))
 }
 
 fn Guider.follow(edit self, image: Frame) -> Answer {
-  seen = centers_in(image, @camera.saturation)
+  voters = voters_in(image, @camera.saturation)
+  seen = voters.map(star => star.center)
   sighting = @known.recognize(seen, image.pixels.size, @drift.last_shift) else {
     @drift.lose_sight()
     return Answer {
       note: if pattern.is_quorum(seen.size, @known.homes.size) { :lost } else { :clouded },
     }
   }
+
+  :calibrating(trials) = edit @mode else return @guide(sighting)
+  @drift = Drift(sighting.shift)  // Whatever it had learned rested on the old motors.
+  space = Room(image, voters, @known.homes, sighting.shift)
+  match trials.advance(@described, @time, sighting.shift, space) {
+    :trying(steps) => Answer { note: :calibrating, steps, sighting }
+    :measured(mount) => {
+      @motors = mount
+      @mode = :guiding(Watchdog.new())
+      Answer { note: :calibrated, sighting, measured: mount }
+    }
+    :failed => @halt(sighting)
+  }
+}
+
+fn Guider.guide(edit self, sighting: Sighting) -> Answer {
+  proved require sighting.shift.is_within(pattern.max_shift)
 
   :guiding(watch) = edit @mode else return @halt(sighting)
   usual_note: Note = if @drift.is_in_sight { :guiding } else { :recovered }

@@ -275,3 +275,20 @@ test "a gust that ends under a cloud isn't corrected afterward" {
   _ = telescope.look()
   expect telescope.error.length() < 1.0
 }
+
+test "misdescribed motors are halted, measured, and then bring the same stars home" {
+  mount = Motors.new(Vector(-0.1, 0.0), Vector(0.0, 0.1), 20) else panic("they were refused")
+  var telescope = Telescope { guider: Guider(canvas.camera, mount) }
+  expect telescope.look().note == :locked
+  telescope.knock(1.0, 0.5)
+  expect List.filled_by(30, _ => telescope.look().note).last() == :halted
+
+  expect telescope.guider.calibrate()
+  var notes = List.filled_by(190, _ => telescope.look().note).filter(note => note != :limited)
+  expect notes.count(note => note == :calibrated) == 1
+  notes.dedup()
+  expect notes == [:calibrating, :calibrated, :guiding]
+  expect telescope.guider.motors.step(:ra).distance_to(Vector(0.08, 0.06)) < 0.002
+  expect telescope.guider.motors.step(:dec).distance_to(Vector(0.03, -0.04)) < 0.001
+  expect telescope.error.length() < 0.1
+}

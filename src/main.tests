@@ -114,7 +114,7 @@ test "a refused setup ends the old one, and can be sent again" with scenarios {
 
 test "a line that isn't a command closes the connection" with scenarios {
   with_server(() => {
-    for name, line in ["HELLO", "A".repeat(300)] {
+    for name, line in ["HELLO", "CALIBRATE now", "A".repeat(300)] {
       reply = write_bytes("{name}", "{line}\n{setup}", 1s)
       expect reply.bytes() == "ERROR bad-command\n"
       expect reply.is_closed()
@@ -149,5 +149,41 @@ test "a halt outlasts clouds, wrong frames and the stars' return, until a setup"
     expect send("a", star_frame(11, 3.0, 0.0)) == "NUDGE 11 0 0 halted stars=6 shift=3.00,0.00\n"
     _ = send("a", concat([setup, star_frame(12, 0.0, 0.0)]))
     expect send("a", star_frame(13, 1.0, 0.0)) == "NUDGE 13 -4 0 guiding stars=6 shift=1.00,0.00\n"
+  })
+}
+
+test "measuring needs guide stars" with scenarios {
+  with_server(() => {
+    refusal = "ERROR no-stars no guide stars have been chosen\n"
+    expect send("a", "CALIBRATE\n") == refusal
+    expect send("a", "{setup}CALIBRATE\n") == ready + refusal
+    expect send("a", concat([blank_frame(1), "CALIBRATE\n"]))
+      == "NUDGE 1 0 0 too-few-stars\n" + refusal
+    expect send("a", star_frame(2, 0.0, 0.0)) == "NUDGE 2 0 0 locked stars=6 shift=0.00,0.00\n"
+    expect send("a", "CALIBRATE\r\n") == "CALIBRATING\n"
+  })
+}
+
+test "measuring ends a halt, starts afresh when it's asked for again, and ends at any setup"
+    with scenarios {
+  with_server(() => {
+    _ = run_away("a")
+    for _ in 0..2 {
+      expect send("a", concat([
+        "CALIBRATE\n",
+        star_frame(1, 0.0, 9.0),
+        blank_frame(2),
+        star_frame(3, 0.0, 9.0),
+      ])).lines()
+        == [
+          "CALIBRATING",
+          "NUDGE 1 0 0 calibrating stars=6 shift=0.00,9.00",
+          "NUDGE 2 0 0 clouded",
+          "NUDGE 3 2 0 calibrating stars=6 shift=0.00,9.00",
+        ]
+    }
+
+    _ = send("a", "SETUP\n")
+    expect send("a", star_frame(4, 0.0, 9.0)) == "NUDGE 4 0 0 no-setup\n"
   })
 }

@@ -2,6 +2,7 @@
 part proofs/protocol
 
 import ./answer { Answer }
+import ./calibration
 import ./frame { Camera, Side }
 import ./motors { Limit, Motors, Steps }
 import ./pattern { Sighting }
@@ -18,7 +19,7 @@ pub table SetupError | reply: Str {
 }
 
 // A frame's line is followed by `size` bytes. Its `id` is the controller's own, and is only echoed.
-pub type Request = set_up(Setup) | bad_setup(SetupError) | frame(id: u64, size: u64)
+pub type Request = set_up(Setup) | bad_setup(SetupError) | calibrate | frame(id: u64, size: u64)
 
 // Returns none if the line isn't a command.
 pub fn parse_request(line: [u8]) -> Request? {
@@ -28,6 +29,7 @@ pub fn parse_request(line: [u8]) -> Request? {
       setup = parse_setup(words[1..]) catch error { return :bad_setup(error) }
       :set_up(setup)
     }
+    ["CALIBRATE"] => :calibrate
     ["FRAME", id, size] => :frame(try id.to_u64(), try size.to_u64())
     else => none
   }
@@ -72,7 +74,7 @@ pub fn ready_line(setup: Setup) -> Text {
 }
 
 // A controller that splits this one line into words reads the frame's id and these steps. If they
-// move anything, the note is one of the three that come with a correction.
+// move anything, the note is one of the four that come with a correction or a trial.
 pub spec fn is_nudge(line: [u8], id: u64, steps: Steps) -> Bool {
   words = line.parts(' ')
   not line.has('\n')
@@ -84,7 +86,8 @@ pub spec fn is_nudge(line: [u8], id: u64, steps: Steps) -> Bool {
     and (steps.is_within(0)
       or words[4] == "guiding"
       or words[4] == "recovered"
-      or words[4] == "limited")
+      or words[4] == "limited"
+      or words[4] == "calibrating")
 }
 
 pub fn answer_line(id: u64, given: Answer) -> Text {
@@ -101,7 +104,20 @@ fn quality(given: Answer) -> Text {
   claim not result.has('\n')
 
   Sighting { shift, agreeing } = given.sighting else return ""
-  " stars={agreeing} shift={hundredths(shift.x)},{hundredths(shift.y)}"
+  " stars={agreeing} shift={hundredths(shift.x)},{hundredths(shift.y)}{results(given)}"
+}
+
+fn results(given: Answer) -> Text {
+  claim not result.has('\n')
+
+  mount = given.measured else return ""
+  " ra={step_text(mount.step(:ra))} dec={step_text(mount.step(:dec))}"
+}
+
+fn step_text(step: Vector) -> Text {
+  claim not result.has('\n')
+
+  "{step.x.to_fixed(calibration.places)},{step.y.to_fixed(calibration.places)}"
 }
 
 // Adding 0 turns -0 into 0, which has no sign to print.

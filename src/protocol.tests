@@ -37,3 +37,16 @@ expect parse_request("setup") is none
 expect parse_request("FRAME 7 512") is some(:frame(7, 512))
 expect parse_request("FRAME 7 -512") is none
 expect parse_request("FRAME 7") is none
+expect parse_request("CALIBRATE") is some(:calibrate)
+expect parse_request("CALIBRATE now") is none
+
+test "a setup takes measured motors just as they're printed" (x: i16, y: i16) {
+  scale = each(1.1e-8, 1.3e-6, 0.003)
+  ra = Vector(
+    (F64(x) * scale).round_to(calibration.places),
+    (F64(y) * scale).round_to(calibration.places),
+  )
+  mount = Motors.new(ra, Vector(-ra.y, ra.x), 20) else return
+  line = "SETUP size=64x48 saturation=4095{results(Answer { note: :calibrated, measured: mount })} limit=20"
+  expect parse_request(line) is some(:set_up(setup)) and setup.motors == mount
+}

@@ -93,8 +93,12 @@ fn handle_request(edit connection: Connection, edit session: Guider?, request: R
   claim match request {
     :set_up(setup) => session?.motors.limit == setup.motors.limit
     :bad_setup(_) => session is none
-    :frame(_, _) => session?.motors.limit == (old session)?.motors.limit
+    :calibrate | :frame(_, _) => session?.motors.limit == (old session)?.motors.limit
   }
+
+  // A halt begins with the answer that says so, and no frame ends it.
+  claim if request is :frame(_, _) and is_halted(old session) { is_halted(session) }
+  claim if last read_frame returned given and given.note is :halted { is_halted(session) }
 
   reply = match request {
     :set_up(setup) => {
@@ -106,17 +110,26 @@ fn handle_request(edit connection: Connection, edit session: Guider?, request: R
       session = none
       "{error.reply}"
     }
+    :calibrate => if edit session is some(current) and current.calibrate() {
+      "CALIBRATING"
+    } else {
+      "ERROR no-stars no guide stars have been chosen"
+    }
     :frame(id, size) => protocol.answer_line(id, read_frame(edit connection, edit session, size))
   }
 
   send_line(edit connection, reply)
 }
 
-// Any movement is within the setup's limit, and enough of the stars in these bytes agree.
+spec fn is_halted(session: Guider?) -> Bool { session is some(current) and current.is_halted() }
+
+// Any movement is within the setup's limit, enough of the stars in these bytes agree, and there's
+// no halt.
 spec fn is_justified(given: Answer, session: Guider?, bytes: [u8]) -> Bool {
   if session is some(current) and bytes.size == current.camera.frame_bytes() {
     given.is_safe(current.motors.limit)
       and current.has_grounds_for(given, current.camera.decode(bytes))
+      and (given.steps.is_within(0) or not current.is_halted())
   } else {
     given.is_safe(0)
   }
@@ -131,6 +144,7 @@ fn read_frame(edit connection: Connection, edit session: Guider?, size: u64) -> 
   }
 
   claim session?.motors.limit == (old session)?.motors.limit
+  claim if is_halted(old session) or (succeeds and result.note is :halted) { is_halted(session) }
 
   edit current = session else {
     discard(edit connection, size)

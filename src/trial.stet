@@ -182,7 +182,7 @@ fn Trial.turn(edit self) {
   }
 
   @leg += 1.0
-  @trail = @trail.last_items(1)
+  @trail = copy @trail.last_items(1)
 }
 
 // The steps that go on by up to `pixels`, or by one step if that's longer. It's 0 if there's no
