@@ -26,19 +26,23 @@ class Controller:
     def __init__(self, setup):
         self.socket = socket.create_connection(("127.0.0.1", PORT), timeout=60)
         self.replies = self.socket.makefile()
-        self.socket.sendall(f"SETUP {setup}\n".encode())
-        assert self.replies.readline().startswith("READY")
+        assert self.say(f"SETUP {setup}").startswith("READY")
         self.sent = self.answered = 0
+
+    def say(self, line):
+        self.socket.sendall(f"{line}\n".encode())
+        return self.replies.readline().strip()
 
     def send(self, frame):
         self.sent += 1
         self.socket.sendall(f"FRAME {self.sent} {len(frame)}\n".encode() + frame)
 
     def receive(self):
-        """Returns the next answer's steps and note."""
+        """Returns the next answer's steps and note, and keeps the rest of it in `fields`."""
         self.answered += 1
         words = self.replies.readline().split()
         assert words[:2] == ["NUDGE", str(self.answered)], words
+        self.fields = dict(word.split("=") for word in words[5:])
         return int(words[2]), int(words[3]), words[4]
 
     def ask(self, frame):

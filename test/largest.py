@@ -65,6 +65,10 @@ with server():
     check(controller, "spots", spots, (0, 0, "lost"))
     check(controller, "mesh", mesh, (0, 0, "clouded"))
     check(controller, "moved crowd", moved_down(crowd, SIDE, 90), (0, -20, "limited"))
+    assert controller.say("CALIBRATE") == "CALIBRATING"
+    check(controller, "crowd", crowd, (0, 0, "calibrating"))
+    check(controller, "spots", spots, (0, 0, "lost"))
+    check(controller, "crowd", crowd, (2, 0, "calibrating"))
 
     # There are more of these than there are threads to measure them, and none may go unanswered.
     controllers = [Controller(f"size={SIDE}x{SIDE} {MOTORS}") for _ in range(24)]
