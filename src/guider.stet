@@ -53,7 +53,11 @@ pub fn Guider.answer(edit self, image: Frame) -> Answer {
   claim never panics
   claim terminates
   claim result.is_safe(@motors.limit) and (old self).has_grounds_for(result, image)
-  claim identical(@motors, old @motors) and @camera == old @camera
+  claim @motors.limit == old @motors.limit and @camera == old @camera
+
+  // The motors only change to the values that an answer reports.
+  claim (result.measured is not none) == (result.note is :calibrated)
+  claim identical(@motors, result.measured else old @motors)
   claim if (old @known.homes).is_empty() and not @known.homes.is_empty() {
     identical(@known.homes, choosing.choose(image, @camera.saturation).map(star => star.center))
   }
