@@ -17,8 +17,16 @@ const runaway_distance = 10.0
 const runaway_climb = 3.5
 
 // Stars have stalled if they stay this far off, and gain no more than drift and shimmer could give.
-const stalled_offset = 1.25
-const stalled_progress = 1.8
+const stalled_offset = 1.5
+const stalled_progress = 1.6
+
+// Under a fast drift they stall too, for up to this many frames, until its rate is learned.
+const learning_time = 80.0
+
+// That shows in the first few frames, as a rush outward that doesn't all come at once.
+const rush_frames = 6
+const min_rush = 1.8
+const max_rush_share = 0.65
 
 // A stuck motor seems to make less than this share of its movements. To judge that, the places that
 // it was sent to need this standard deviation, which is well beyond its slack.
@@ -38,7 +46,7 @@ type Look { shift: Vector, ordered: Vector }
 // The same, along one motor's axis or away from home.
 type Reading { offset: F64, ordered: F64 }
 
-pub type Watchdog { looks: List<Look> = [], last_seen: F64 = 0.0 }
+pub type Watchdog { looks: List<Look> = [], last_seen: F64 = 0.0, learning_until: F64 = 0.0 }
 
 pub fn Watchdog.new() -> Watchdog { Watchdog {} }
 
@@ -46,16 +54,23 @@ pub fn Watchdog.record(edit self, time: F64, shift: Vector, ordered: Vector) {
   if time - @last_seen > longest_gap { @looks.clear() }
   @looks = @looks.last_items(memory - 1) + [Look { shift, ordered }]
   @last_seen = time
+  if @looks.size == rush_frames and @has_rushed() { @learning_until = time + learning_time }
+}
+
+// Whether the stars left home faster than an ordinary drift, and slower than a knock.
+fn Watchdog.has_rushed(self) -> Bool {
+  distances = [0.0] + @looks.map(look => look.shift.length())
+  rush = mean(distances.last_items(3))
+  rush >= min_rush
+    and every i in 1..distances.size { distances[i] - distances[i - 1] <= max_rush_share * rush }
 }
 
 pub fn Watchdog.sees_fault(self, mount: Motors) -> Bool {
   (ra, dec) = (@readings(mount, :ra), @readings(mount, :dec))
   if @has_run_away() and (has_climbed(ra) or has_climbed(dec)) { return true }
   if @looks.size < memory { return false }
-  is_stuck(ra, dec)
-    or is_stuck(dec, ra)
-    or is_swinging(ra, mount.step(:ra).length())
-    or is_swinging(dec, mount.step(:dec).length())
+  if @last_seen > @learning_until and (is_stuck(ra, dec) or is_stuck(dec, ra)) { return true }
+  is_swinging(ra, mount.step(:ra).length()) or is_swinging(dec, mount.step(:dec).length())
 }
 
 fn Watchdog.readings(self, mount: Motors, motor: Motor) -> List<Reading> {
@@ -134,8 +149,8 @@ fn effort(readings: [Reading]) -> F64 { readings.sum(reading => reading.ordered.
 fn has_stalled(offsets: [F64]) -> Bool {
   outward = mean(offsets).sign()
   quarters = offsets.chunks(memory / 4).map(quarter => outward * mean(quarter))
-  [first, _, _, last] = quarters else return false
-  quarters.all(offset => offset >= stalled_offset) and first - last <= stalled_progress
+  last = quarters.last() else return false
+  quarters.all(offset => stalled_offset <= offset <= last + stalled_progress)
 }
 
 // `made / asked` is the slope of the line that best fits the offsets to the places.

@@ -13,6 +13,13 @@ type Night {
 
 fn Night.new(seed: Int) -> Night { Night { rig: Rig(seed), described: Rig(seed).description() } }
 
+fn Night.set_motors(edit self, ra: Vector, dec: Vector, limit: motors.Limit) {
+  @rig.axes[0].step = ra
+  @rig.axes[1].step = dec
+  @rig.limit = limit
+  @described = @rig.description()
+}
+
 // Guides for some clear frames. Returns false as soon as it halts.
 fn Night.guide(edit self, frames: Int = 1) -> Bool {
   for _ in 0..frames {
@@ -96,10 +103,7 @@ test "a motor that's far too strong is halted once it swings the stars about" {
   var night = Night(each(0..50))
   night.rig.axes[each(0..2)].strength = each(3.0, 4.0)
   night.rig.lateness = 1.0
-  night.rig.axes[0].step = Vector(0.1, 0.0)
-  night.rig.axes[1].step = Vector(0.0, 0.1)
-  night.rig.limit = 50
-  night.described = night.rig.description()
+  night.set_motors(Vector(0.1, 0.0), Vector(0.0, 0.1), 50)
   night.rig.drifted = Vector(3.0, 3.0)
   expect not night.guide(60)
 }
@@ -117,8 +121,7 @@ test "a good motor isn't halted for hours of a fast drift, or of gear error" {
 
 test "nor for a knock, if its direction is described a few degrees off" {
   var night = Night(each(0..200))
-  (ra, dec) = (rig.heading(0.0).times(0.1), rig.heading(1.57).times(0.1))
-  night.described = Motors.new(ra, dec, each(10, 50)) else panic("they were refused")
+  night.set_motors(Vector(0.1, 0.0), Vector(0.0, 0.1), each(10, 50))
   night.rig.axes[0].step = rig.heading(draw(edit night.rig.rng, -0.15, 0.15)).times(0.1)
   night.rig.axes[1].step = rig.heading(draw(edit night.rig.rng, 1.42, 1.72)).times(0.1)
   night.rig.knock(300.0 * night.rig.rng.float())
@@ -128,10 +131,16 @@ test "nor for a knock, if its direction is described a few degrees off" {
 // The coarse motor's share of a limited answer rounds to nothing, so the other leads them outward.
 test "nor when rounding sends far stars further off for a while" {
   var night = Night(each(0..100))
-  night.rig.axes[0].step = Vector(4.0, 0.0)
-  night.rig.axes[1].step = rig.heading(0.36)
-  night.rig.limit = 1
-  night.described = night.rig.description()
+  night.set_motors(Vector(4.0, 0.0), rig.heading(0.36), 1)
   night.rig.knock(500.0)
   expect night.guide(60)
+}
+
+// More shimmer can make such a drift's first frame look just like a knock, as README.md says.
+test "nor while a drift that's within the limit is being learned" {
+  var night = Night(each(0..20))
+  night.set_motors(Vector(0.1, 0.0), Vector(0.0, 0.1), 50)
+  night.rig.shimmer = 0.1
+  night.rig.rate = Vector(each(1.0, 1.5, 2.0, 3.0), 0.0)
+  expect night.guide(150)
 }
