@@ -55,7 +55,9 @@ These are our decisions until the owner says otherwise.
 - A frame of the wrong size is skipped, and the guide stars are kept.
 - Each movement has to be made by the next frame or the one after. Movements that come four frames late
   set the telescope swinging.
-- A motor that's reversed or stuck is halted. One whose steps are within 30% of their description isn't,
-  whether for shimmer, slack, a cloud or a single knock.
-- CALIBRATE ends within 150 frames in which enough stars agree, as `calibrated` or `halted`. Its trials
-  move one motor at a time, go at most 20 pixels, and stop short of losing the stars over the edge.
+- Motors are judged on the last 28 clear frames. Six frames in a row without the stars start that again.
+- A stuck motor isn't halted while the stars stay within 1.5 pixels of home. It's asked for more and
+  more meanwhile, so it can overshoot if it's freed.
+- Stuck motors aren't looked for in the 80 frames after the stars rush off as guiding begins or resumes,
+  since a fast drift looks the same until it's learned.
+- The drift's rate is learned again after a CALIBRATE.

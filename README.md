@@ -3,6 +3,7 @@
 A TCP server that turns a guide camera's frames into small telescope corrections. It chooses up to
 twelve isolated, unsaturated stars and holds them where it found them. It ignores hot pixels,
 discounts the air's shimmer, keeps still under cloud, and knows lost stars again by their spacing.
+It can measure the motors, and it halts if they disobey.
 
 ## Running it
 
@@ -55,7 +56,8 @@ A line ends in LF or CR LF, and holds at most 256 bytes.
 | `limit` | The most steps that one answer may ask of each motor, from 1 to 1000000. |
 
 The reply is `READY bytes=N limit=N`, with the size of a frame, or `ERROR`, a code and a reason.
-Either way the old setup and its stars are forgotten, so send SETUP again after each slew.
+Either way the old setup, its stars and any measurements are forgotten, and any halt or measuring
+ends. So send SETUP again after each slew.
 
 **`FRAME id bytes`** is followed by that many bytes. They're the pixels, row by row, in 16 bits each
 with the low byte first. The id is any unsigned 64-bit number. The reply is
@@ -67,17 +69,74 @@ with the low byte first. The id is any unsigned 64-bit number. The reply is
 | `guiding` | Enough of them agree on a shift. | a correction |
 | `recovered` | They agree again, after being clouded or lost. | a correction |
 | `limited` | They agree, and the correction was cut to the limit. | a correction |
+| `calibrating` | They agree, and the motors are being measured. | a trial, of one motor at most |
+| `calibrated` | They agree, and the measuring is done. | none |
+| `halted` | They agree, but a motor disobeyed or couldn't be measured. | none |
 | `clouded` | Too few stars can be seen. | none |
 | `lost` | There are enough stars, but it can't be sure of the pattern. | none |
 | `too-few-stars` | There aren't three good stars to choose yet. | none |
 | `wrong-size` | The frame isn't the size that was set up. | none |
 | `no-setup` | The connection has no accepted SETUP. | none |
 
-The first four are followed by `stars=N shift=X,Y`: how many guide stars agree, and how many pixels
+The first seven are followed by `stars=N shift=X,Y`: how many guide stars agree, and how many pixels
 they are from where they were chosen.
+
+**`CALIBRATE`** starts measuring the motors afresh, and ends any halt. The reply is `CALIBRATING`. If no
+guide stars have been chosen, it's `ERROR no-stars` and a reason, and nothing changes.
 
 Any other line gets `ERROR bad-command`, and a server with no room says `ERROR full`. Both close the
 connection, and so does silence for 15 minutes, or for a minute in the middle of a request.
+
+## Measuring and halting
+
+On an *ordinary night*, the stars shimmer together by up to 0.3 pixels (a standard deviation, in X and
+in Y) and drift steadily by up to 0.05 a frame. Movements are made by the next frame or the one after.
+A motor loses up to a pixel to slack when it reverses, and the limit lets it move a pixel or more in
+one answer. The odds below come from simulated nights, many of them at those extremes.
+
+**After CALIBRATE,** keep sending frames and making the movements. Each motor is moved to and fro in
+turn. Its direction may be anything, and its step from a quarter to four times what SETUP said. That
+takes about 100 frames in which enough stars agree, and at most 150. It ends like this:
+
+```text
+NUDGE 97 0 0 calibrated stars=6 shift=3.91,2.84 ra=0.181204,0.238817 dec=0.031650,-0.024392
+```
+
+SETUP accepts those values as they're printed. On an ordinary night with room for the trials, each is
+within a tenth of its length of the truth, and usually within 3%. Guiding goes on with them, and
+brings the same stars home.
+
+- The trials move the stars at most 20 pixels, and stop short where the edge would leave too few. They
+  need about 8 pixels of room to both sides, or 5 to one and plenty to the other.
+- The drift isn't corrected meanwhile, so it can still carry off stars that are close to the edge.
+- It ends in `halted` if a motor is stuck, there's too little room, the air is too rough, or SETUP would
+  refuse the results. So it does for a step that's described as over 4.75 pixels, and on about one
+  night in 500 when long clouds keep interrupting.
+- A knock while it's measuring is usually seen through, but may send the trials further. One in 25 ends
+  in `halted`, and one in 400 leaves a value off by more than a tenth.
+
+**While guiding, it halts** if a motor plainly isn't doing as it's asked. Only CALIBRATE or SETUP ends
+that. On an ordinary night, starting from home, with the stars in view:
+
+- A reversed motor is halted before the stars are 25 pixels from home, and usually at 10 to 15. If its
+  steps are also 30% too long, and the limit is wide, they go a few pixels further on rare nights. If
+  they're two to four times too long, it can be several times as far.
+- A stuck motor is halted within 30 frames of the stars being 3 pixels off along its axis, and often
+  before they get there.
+- A motor that's far too strong is halted once it keeps swinging them over 4 pixels to both sides.
+- Steps that are up to 30% longer or shorter than described aren't halted, whether for shimmer, slack,
+  a cloud of any length or a single knock of any size.
+
+Those are less sure for steps of several pixels, above all if the axes are also close to 20 degrees
+apart. The weather can look like a faulty motor too:
+
+| With good motors | Expect |
+|-|-|
+| A drift that outruns the limit | `limited`, and then `halted` |
+| A steady drift within the limit | Guiding. From about a pixel a frame, it's halted on a few nights in a hundred as guiding begins, and more often if it sets in suddenly later. |
+| A gust of two or more frames that takes the stars 10 pixels off | Probably `halted` |
+| A gust that holds them 1.5 pixels or more off for 28 frames | Probably `halted` |
+| A smaller or shorter gust | Guiding |
 
 ## What's proved, and what's tested
 
@@ -92,10 +151,10 @@ The proofs don't cover time or memory. A connection is ended if it takes over 25
 many of those frames at once are all answered by a process with 128 MB, since they take turns.
 
 **Steps are whole, and within the limit.** That's proved of the line that's sent, for the limit of the
-latest setup. So is that only `guiding`, `recovered` and `limited` come with any steps. Reading the
-numbers from a request's line is only tested.
+latest setup. So is that only `guiding`, `recovered`, `limited` and `calibrating` come with any steps.
+Reading the numbers from a request's line is only tested.
 
-**Nothing moves when too few stars agree.** It's proved that:
+**Nothing moves when too few stars agree,** not even for a trial. It's proved that:
 - A line with any steps answers a frame in which at least three guide stars, and more than half of
   them, each have a different found star within 1.5 pixels of where one shared shift puts them.
 - There are three to twelve guide stars, at least 12 pixels apart, give or take rounding. Once
@@ -105,6 +164,15 @@ The search for that shift isn't proved. Its votes are counted again on every fra
 short of them, or longer than any frame, is refused. The proofs take the code's word for which stars
 a frame has, and for how distances are worked out. So it's only tested that a hot pixel has no vote
 when it leaks up to a tenth of its light into each neighbor.
+
+**Once it has halted, no motor moves until CALIBRATE or SETUP.** It's proved that an answer of `halted`
+leaves the connection halted, that no frame of any size ends that, and that no frame gets steps
+meanwhile. When it halts, and that it goes on saying `halted`, is only tested.
+
+**Measuring is bounded.** It's proved that the guider answers `calibrating` at most 149 times for each
+CALIBRATE, and never moves both motors in one of those. So is that it only changes its motors along
+with an answer of `calibrated`. How good the values are, how they're printed, the 20 pixels and
+stopping short of the edge are only tested.
 
 **A single bright pixel is never chosen.** It's proved that:
 - Nothing is chosen from an even sky of any level with one bright pixel on it.
