@@ -1,4 +1,3 @@
-import arrays
 import ./rig { Rig, draw }
 import ./room { Margins }
 
@@ -18,10 +17,8 @@ type Bench {
 
 // The description has any direction, and from a quarter to four times the true length.
 fn Bench.new(take telescope: Rig) -> Bench {
-  [ra, dec] = arrays.map(
-    copy telescope.axes,
-    axis => axis.step.length() * 4.0.pow(draw(edit telescope.rng, -1.0, 1.0)),
-  )
+  ra = telescope.axes[0].step.length() * 4.0.pow(draw(edit telescope.rng, -1.0, 1.0))
+  dec = telescope.axes[1].step.length() * 4.0.pow(draw(edit telescope.rng, -1.0, 1.0))
   described =
     Motors.new(Vector(ra, 0.0), Vector(0.0, dec), telescope.limit) else panic("they were refused")
   Bench { rig: telescope, described, calibration: Calibration(described) }
@@ -41,7 +38,7 @@ fn Bench.run(edit self, frames: Int = 150) {
       @edges.down - shift.y,
     ]
     for gap in gaps { @nearest = min(@nearest, gap) }
-    [left, right, up, down] = arrays.map(gaps, gap => gap.floor() - 1.0)
+    [left, right, up, down] = gaps.map(gap => gap.floor() - 1.0) else panic("there are four")
     space = Room { margins: List.filled(3, Margins { left, right, up, down }), guide_stars: 3 }
     @progress = @calibration.advance(@described, @time, shift, space)
     @rig.obey(if @progress is :trying(steps) { steps } else { motors.still })
