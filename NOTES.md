@@ -2,20 +2,22 @@
 
 ## Open questions about the spec
 These are our decisions until the owner says otherwise.
-- **Should CALIBRATE try a step that's described as over 4.75 pixels long?** It halts instead, since
-  that one step could be four times as long, and with a pixel of slack break the trials' bound of 20 pixels.
-- **What does a second CALIBRATE take as the description?** SETUP's values, and not the last results.
+- **What if a dither needs more steps than the limit?** The limit wins. The answer is `limited`, and
+  the next ones order the rest as fast as they may.
+- **What does DITHER do during a halt?** It's accepted and moves home, but the halt stands. The move is
+  ordered once CALIBRATE has measured the motors.
 
 ## Rules that must always hold
 1. Every frame that I send gets exactly one answer, in the order I sent them.
 2. A motor is only ever asked for whole steps, and never more than the limit that we agreed.
 3. The telescope isn't moved when too few stars agree, as under a cloud. No star counts twice.
 4. A single bright pixel is never chosen as a guide star, and nor is a saturated or crowded star.
-5. The stars are brought back to where they were chosen, even after they've been lost, and other
-   stars aren't mistaken for them.
+5. The stars are brought back home, even after they've been lost, and other stars aren't mistaken for
+   them. Home is where they were chosen, or where the latest accepted DITHER put them, until SETUP.
 6. The telescope follows real drift, and doesn't chase the shimmer of the air.
 7. Once it has halted, no motor moves until I send CALIBRATE or SETUP.
 8. Trial steps are like any others: whole, within the limit, and never ordered when too few stars agree.
+9. A dither is ordered once, and is never mistaken for drift or for a faulty motor.
 
 ## Other rules that a user would notice
 - Too few stars means fewer than three, or no more than half of the guide stars. So a field with only
@@ -61,3 +63,10 @@ These are our decisions until the owner says otherwise.
 - Stuck motors aren't looked for in the 80 frames after the stars rush off as guiding begins or resumes,
   since a fast drift looks the same until it's learned.
 - The drift's rate is learned again after a CALIBRATE.
+- CALIBRATE halts if a step is described as over 4.75 pixels long. That one step could be four times as
+  long, and with a pixel of slack break the trials' bound of 20 pixels.
+- A second CALIBRATE takes SETUP's values as the description, and not the last results.
+- A dither waits for the first answer that may carry a correction, so it outlasts clouds and measuring.
+- The drift's rate isn't learned while a dither is being ordered, or from the two frames after that.
+- Room for a dither is judged from where all the guide stars were chosen, whichever are in sight. The
+  edge is the center of the outermost pixel.
