@@ -100,6 +100,7 @@ fn Guider.lock_on(edit self, image: Frame) -> Answer {
   chosen = choosing.choose(image, @camera.saturation)
   if chosen.size < pattern.min_stars { return Answer { note: :too_few_stars } }
   @known = Pattern(chosen.map(star => star.center), centers_in(image, @camera.saturation))
+  @mode = :guiding(Watchdog.from_lock(@time))
   Answer { note: :locked, sighting: Sighting { shift: vector.zero, agreeing: chosen.size } }
 }
 

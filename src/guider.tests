@@ -131,11 +131,14 @@ test "a stuck motor is answered all night, within the widest limit" {
 }
 
 test "stars that no correction moves get a halt, and then no more steps" {
+  // It takes longer if they're off from the first frame, since that may be a fast drift.
+  (frames_at_home, deadline) = each((5, 30), (0, 100))
   var stuck = locked_telescope().guider
+  for _ in 0..frames_at_home { _ = stuck.answer(starry(field).expose()) }
   adrift = starry(field, Vector(2.4, 1.8)).expose()
-  answers = List.filled_by(40, _ => stuck.answer(adrift))
+  answers = List.filled_by(110, _ => stuck.answer(adrift))
   expect answers[..20].all(given => given.steps.ra < 0)
-  expect answers[29..].all(given => given.note == :halted and given.steps == motors.still)
+  expect answers[deadline - 1..].all(given => given.note == :halted and given.steps == motors.still)
 }
 
 test "on every sensor and sky, it follows the stars, and not the hot pixels that a cloud leaves" {

@@ -1,6 +1,7 @@
 // Notices a motor that plainly isn't doing as it's asked. Distances are in pixels, and time is in
 // frames. A knock can look like any fault, so no verdict rests on the change between two frames.
 import ./motors { Motor, Motors }
+import ./steady { SteadyDrift }
 import ./vector { Vector }
 
 // How many frames are remembered. A stuck motor has to be noticed within 30.
@@ -28,6 +29,11 @@ const rush_frames = 6
 const min_rush = 1.8
 const max_rush_share = 0.65
 
+// A drift that's there from the lock can be just like a knock and a stuck motor. It has the benefit
+// of the doubt until this many clear frames have passed without the stars coming this near to home.
+const patience = 100.0
+const at_home = 0.75
+
 // A stuck motor seems to make less than this share of its movements. To judge that, the places that
 // it was sent to need this standard deviation, which is well beyond its slack.
 const stuck_share = 0.25
@@ -41,18 +47,28 @@ const max_crosstalk = 0.25
 const min_swing = 4.0
 
 // Where the stars were in one frame, and the movement that its answer ordered.
-type Look { shift: Vector, ordered: Vector }
+type Look { time: F64, shift: Vector, ordered: Vector }
 
 // The same, along one motor's axis or away from home.
 type Reading { offset: F64, ordered: F64 }
 
-pub type Watchdog { looks: List<Look> = [], last_seen: F64 = 0.0, learning_until: F64 = 0.0 }
+pub type Watchdog {
+  looks: List<Look> = [],
+  last_seen: F64 = 0.0,
+  learning_until: F64 = 0.0,
+  frames_away: F64 = 0.0,
+  since_lock: SteadyDrift? = none,  // none if guiding began with measuring the motors
+}
 
 pub fn Watchdog.new() -> Watchdog { Watchdog {} }
 
+pub fn Watchdog.from_lock(time: F64) -> Watchdog { Watchdog { since_lock: SteadyDrift(time) } }
+
 pub fn Watchdog.record(edit self, time: F64, shift: Vector, ordered: Vector) {
+  if edit @since_lock is some(drift) { drift.record(time, shift, ordered) }
+  @frames_away = if shift.length() < at_home { 0.0 } else { @frames_away + 1.0 }
   if time - @last_seen > longest_gap { @looks.clear() }
-  @looks = @looks.last_items(memory - 1) + [Look { shift, ordered }]
+  @looks = @looks.last_items(memory - 1) + [Look { time, shift, ordered }]
   @last_seen = time
   if @looks.size == rush_frames and @has_rushed() { @learning_until = time + learning_time }
 }
@@ -66,11 +82,24 @@ fn Watchdog.has_rushed(self) -> Bool {
 }
 
 pub fn Watchdog.sees_fault(self, mount: Motors) -> Bool {
+  if @may_be_drifting(mount) { return false }
   (ra, dec) = (@readings(mount, :ra), @readings(mount, :dec))
   if @has_run_away() and (has_climbed(ra) or has_climbed(dec)) { return true }
   if @looks.size < memory { return false }
   if @last_seen > @learning_until and (is_stuck(ra, dec) or is_stuck(dec, ra)) { return true }
   is_swinging(ra, mount.step(:ra).length()) or is_swinging(dec, mount.step(:dec).length())
+}
+
+fn Watchdog.may_be_drifting(self, mount: Motors) -> Bool {
+  drift = @since_lock else return false
+  latest = @looks.last() else return false
+  var gap = 1.0
+  for i in 1..@looks.size { gap = max(gap, @looks[i].time - @looks[i - 1].time) }
+
+  // An answer corrects half of the error, and may be a frame late. So the stars can lag by three
+  // times what they drift between clear frames.
+  longest_lag = max(3.0 * gap * drift.fastest, runaway_distance)
+  @frames_away < patience and latest.shift.length() < longest_lag and drift.fits(mount)
 }
 
 fn Watchdog.readings(self, mount: Motors, motor: Motor) -> List<Reading> {

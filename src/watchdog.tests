@@ -7,7 +7,7 @@ type Night {
   rig: Rig,
   described: Motors,
   drift: Drift = Drift.new(),
-  watchdog: Watchdog = Watchdog.new(),
+  watchdog: Watchdog = Watchdog.from_lock(0.0),
   time: F64 = 0.0,
 }
 
@@ -136,11 +136,71 @@ test "nor when rounding sends far stars further off for a while" {
   expect night.guide(60)
 }
 
-// More shimmer can make such a drift's first frame look just like a knock, as README.md says.
 test "nor while a drift that's within the limit is being learned" {
   var night = Night(each(0..20))
   night.set_motors(Vector(0.1, 0.0), Vector(0.0, 0.1), 50)
-  night.rig.shimmer = 0.1
-  night.rig.rate = Vector(each(1.0, 1.5, 2.0, 3.0), 0.0)
+  night.rig.shimmer = each(0.1, 0.3)
+  night.rig.rate = Vector(each(1.0, 1.5, 2.0, 3.0, 4.8), 0.0)
   expect night.guide(150)
+}
+
+// The motors are good, and the drift takes up to four fifths of what they can do.
+fn fast_night(seed: Int) -> Night {
+  var night = Night(seed)
+  night.set_motors(Vector(0.1, 0.0), Vector(0.0, 0.1), 50)
+  strength = draw(edit night.rig.rng, 0.7, 1.3)
+  for edit axis in night.rig.axes { axis.strength = strength }
+  speed = min(strength, 1.0) * 4.0 * night.rig.rng.float()
+  night.rig.rate = rig.heading(F64(seed)).times(speed)
+  night
+}
+
+test "nor when clouds interrupt that, whichever way it drifts" {
+  var night = fast_night(each(0..300))
+  expect night.guide(night.rig.rng.below(60))
+  for _ in 0..each(0, 1, 3) {
+    night.cloud_over(1 + night.rig.rng.below(8))
+    expect night.guide(1 + night.rig.rng.below(6))
+  }
+
+  expect night.guide(120)
+}
+
+test "nor when it's so fast that the stars go 10 pixels off before they're caught" {
+  var night = Night(each(0..40))
+  night.set_motors(Vector(0.1, 0.0), Vector(0.0, 0.1), 500)
+  night.rig.axes[0].strength = each(0.7, 1.0)
+  night.rig.rate = Vector(each(5.0, 20.0), 0.0)
+
+  // If only some movements were late, these would really swing the stars by half a frame's drift.
+  night.rig.lateness = each(0.0, 1.0)
+  expect night.guide(150)
+}
+
+test "a drift that outruns the limit is halted" {
+  var night = Night(each(0..40))
+  night.set_motors(Vector(0.1, 0.0), Vector(0.0, 0.1), 20)
+  night.rig.rate = Vector(each(2.5, 4.0), 0.0)
+  expect not night.guide(30)
+}
+
+test "a knock as guiding begins hides a stuck motor for 100 frames at most" {
+  var night = Night(each(0..200))
+  (frames_at_home, deadline) = each((0, 100), (2, 100), (6, 30))
+  night.rig.rate = vector.zero
+  night.rig.axes[1].strength = 0.0
+  expect night.guide(frames_at_home)
+  step = night.rig.axes[1].step
+  night.rig.drifted = step.times(each(3.1, 20.0) / step.length())
+  expect not night.guide(deadline)
+}
+
+test "and it doesn't hide a reversed one" {
+  var night = Night(each(0..100))
+  night.set_motors(Vector(0.1, 0.0), Vector(0.0, 0.1), each(10, 50))
+  night.rig.axes[0].strength = -1.0
+  knock = each(2.0, 5.0)
+  night.rig.drifted = Vector(knock, 0.0)
+  expect not night.guide(30)
+  expect night.rig.error().length() < knock + 25.0
 }
