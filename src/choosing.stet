@@ -2,7 +2,7 @@
 part proofs/choosing
 
 import ./contrast
-import ./frame { Frame }
+import ./frame { Frame, Side }
 import ./sky { Sky }
 import ./stars { Spread, Star }
 import ./vector { Vector }
@@ -105,9 +105,11 @@ fn is_unsaturated(star: Star, image: Frame, saturation: u16) -> Bool {
 }
 
 fn is_well_inside(star: Star, image: Frame) -> Bool {
-  not star.is_cut_off
-    and margin <= star.center.x <= F64(image.width - 1) - margin
-    and margin <= star.center.y <= F64(image.height - 1) - margin
+  not star.is_cut_off and has_margin(star.center, image.width, image.height)
+}
+
+pub fn has_margin(place: Vector, width: Side, height: Side) -> Bool {
+  margin <= place.x <= F64(width - 1) - margin and margin <= place.y <= F64(height - 1) - margin
 }
 
 fn is_starlike(star: Star) -> Bool {
