@@ -1,6 +1,7 @@
 // Tells the telescope's drift from the shimmer that moves all the stars together. Drift carries on
 // from one frame to the next, and shimmer doesn't. Distances are in pixels, and time is in frames.
-import ./motors { max_movement }
+import ./dither { Home }
+import ./motors { Correction, Motors }
 import ./pattern { max_shift }
 import ./vector { Vector }
 
@@ -18,7 +19,19 @@ const learning_gain = 0.07
 const first_shimmer = 0.3
 const least_shimmer = 0.05
 
+// How far the latest dither has got.
+type Dither =
+  | ordering  // the limit has left some of it for the next answer
+  | ordered   // the last answer finished it, but the next frame may not show that
+  | landing   // the next frame will
+  | done
+
 pub type Drift {
+  pub readonly home: Home = vector.zero,  // as of the last answer that could move the stars
+  dither: Dither = :done,
+  // how far the last answer moves them, less the drift that it undoes
+  stride: Vector = vector.zero,
+
   offset: Vector = vector.zero,  // how far from home the stars would be, in still air
   rate: Vector = vector.zero,    // how far they drift in one frame
   shimmer: F64 = first_shimmer,  // how far they usually jump about between frames
@@ -34,6 +47,7 @@ pub spec fn Drift.is_bounded(self) -> Bool {
   @offset.is_within(1.03e10)
     and @rate.is_within(1e9)
     and @last_shift.is_within(3e8)
+    and @stride.is_within(1.3e9)
     and least_shimmer <= @shimmer <= 1e10
 }
 
@@ -43,26 +57,29 @@ pub spec fn Drift.has_room_to_move(self) -> Bool {
 }
 
 // The stars have just been seen at `shift`, and nothing is known of how they move.
-pub fn Drift.new(shift: Vector = vector.zero) -> Drift { Drift { last_shift: shift } }
+pub fn Drift.new(shift: Vector = vector.zero, home: Home = vector.zero) -> Drift {
+  Drift { home, last_shift: shift }
+}
 
-// Takes in the stars' shift in a new frame.
+// Takes in how far a new frame's stars are from where they were chosen.
 pub fn Drift.observe(edit self, shift: Vector) {
   proved require @is_bounded() and shift.is_within(max_shift)
   claim @has_room_to_move()
 
   reach = shimmer_reach * @shimmer
+  var expected = @offset.plus(@rate)
+  seen = @with_dither_made(shift.minus(@home), expected)
 
   // What's left of an unfinished correction is forgotten if the stars are clearly nearer to home.
-  var expected = @offset.plus(@rate)
-  if shift.distance_to(expected) > shift.length() + reach { expected = vector.zero }
-  error = shift.minus(expected)
+  if seen.distance_to(expected) > seen.length() + reach { expected = vector.zero }
+  error = seen.minus(expected)
   doubtful = error.shortened_to(reach)
-  proof offset_is_bounded(expected.x, shift.x, doubtful.x)
-  proof offset_is_bounded(expected.y, shift.y, doubtful.y)
+  proof offset_is_bounded(expected.x, seen.x, doubtful.x)
+  proof offset_is_bounded(expected.y, seen.y, doubtful.y)
   @offset =
     expected.plus(doubtful.times(doubtful_gain)).plus(error.minus(doubtful).times(sure_gain))
 
-  if @is_in_sight {
+  if @is_in_sight and @dither is :done {
     // It's shortened so that one knock to the telescope isn't learned as a fast drift.
     jump = shift.minus(@last_shift).minus(@rate).shortened_to(reach)
     proof rate_is_bounded(@rate.x, shift.x - @last_shift.x, jump.x)
@@ -76,28 +93,65 @@ pub fn Drift.observe(edit self, shift: Vector) {
   @is_in_sight = true
 }
 
+// Stars that are short of where a dither sends them may yet get there, since it may be a frame
+// late. Correcting that would order it twice.
+fn Drift.with_dither_made(self, offset: Vector, expected: Vector) -> Vector {
+  if not (@is_in_sight and @dither is :ordering | :ordered) { return offset }
+  unmade = expected.minus(offset).along(@stride)
+  if unmade > 0.0 { offset.plus(@stride.times(min(unmade, 1.0))) } else { offset }
+}
+
 // Takes in a frame that didn't show the stars.
 pub fn Drift.lose_sight(edit self) { @is_in_sight = false }
 
+// The steps for the frame that was just observed. If home has moved, they take the stars all that
+// way. Whatever the limit or rounding leaves out stays in the offset, for the next answer.
+pub fn Drift.steer(edit self, mount: Motors, home: Home) -> Correction {
+  proved require @has_room_to_move()
+  claim @is_bounded() and identical(@home, home) and result.steps.is_within(mount.limit)
+
+  var correction = mount.correction(@wanted_movement())
+  if home != @home {
+    move = home.minus(@home)
+    usual = if correction.is_limited {
+      @wanted_movement()
+    } else {
+      mount.movement(correction.steps)
+    }
+
+    correction = mount.correction(usual.plus(move))
+    @offset = @offset.minus(move)
+    @dither = :ordering
+  }
+
+  @home = home
+  @record_movement(mount.movement(correction.steps))
+  @dither = match @dither {
+    :ordering => if correction.is_limited { :ordering } else { :ordered }
+    :ordered => :landing
+    :landing | :done => :done
+  }
+
+  correction
+}
+
 // The movement that would have the stars at home in the next frame.
-pub fn Drift.wanted_movement(self) -> Vector {
+fn Drift.wanted_movement(self) -> Vector {
   claim if @is_bounded() { result.length().is_finite() }
 
   @offset.plus(@rate).times(-1.0)
 }
 
 // Takes in what the motors were really told, after rounding and the limit.
-pub fn Drift.record_movement(edit self, movement: Vector) {
-  proved require @has_room_to_move() and movement.is_within(max_movement)
-  claim @is_bounded()
-
+fn Drift.record_movement(edit self, movement: Vector) {
   @offset = @offset.plus(movement)
   @last_shift = @last_shift.plus(movement)
+  @stride = movement.plus(@rate)
 }
 
 // The offset goes at least a fifth of the way to the shift, which undoes what a frame can add.
 proof fn offset_is_bounded(expected: F64, shift: F64, doubtful: F64) {
-  require expected.abs() <= 1.14e10, shift.abs() <= max_shift
+  require expected.abs() <= 1.14e10, shift.abs() <= 2e9
   require vector.is_part_of(doubtful, shift - expected)
   claim (expected + doubtful * doubtful_gain + (shift - expected - doubtful) * sure_gain).abs()
     <= 1e10

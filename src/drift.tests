@@ -83,3 +83,48 @@ test "whatever gusts and clouds came before, stars that are well off are moved t
     expect shift.plus(movement).length() < distance
   }
 }
+
+// A telescope in still air, which has just been asked to dither. Returns how far it has been sent,
+// after each of 60 answers.
+fn dithered(edit tracked: Drift, home: Home, limit: motors.Limit, is_late: Bool) -> List<Vector> {
+  mount = Motors.new(Vector(0.1, 0.0), Vector(0.0, 0.1), limit) else panic("they were refused")
+  var sent = vector.zero, made = vector.zero
+  List.filled_by(60, _ => {
+    tracked.observe(made)
+    before = sent
+    sent = sent.plus(mount.movement(tracked.steer(mount, home).steps))
+    made = if is_late { before } else { sent }
+    sent
+  })
+}
+
+test "a dither is ordered once, as fast as the limit allows, and isn't learned as drift" {
+  (home, limit) = (each(Vector(0.3, 0.0), Vector(-20.0, 7.0)), each(7, 50, 500))
+  var tracked = Drift {}
+  sent = dithered(edit tracked, home, limit, each(false, true))
+  for i, so_far in sent {
+    expect (so_far.x.abs() - min(0.1 * F64(limit * (i + 1)), home.x.abs())).abs() < 0.001
+  }
+
+  expect sent[30..].all(so_far => so_far.distance_to(home) < 0.001)
+  expect tracked.rate.length() < 1e-9
+}
+
+test "a dither's nearest steps come on top of the usual correction" (x: i8, y: i8) {
+  mount = Motors.new(Vector(0.1, 0.0), Vector(0.0, 0.1), 500) else panic("they were refused")
+  var tracked = Drift {}
+  tracked.observe(Vector(F64(x), F64(y)).times(0.07))
+  var undithered = copy tracked
+  usual = undithered.steer(mount, vector.zero).steps
+  expect tracked.steer(mount, Vector(3.04, -1.96)).steps
+    == motors.Steps { ra: usual.ra + 30, dec: usual.dec - 20 }
+}
+
+test "a dither takes the place of what the limit left of the one before" {
+  mount = Motors.new(Vector(0.1, 0.0), Vector(0.0, 0.1), 50) else panic("they were refused")
+  var tracked = Drift {}
+  tracked.observe(vector.zero)
+  expect tracked.steer(mount, Vector(20.0, 0.0)).steps.ra == 50
+  tracked.observe(Vector(each(0.0, 5.0), 0.0))
+  expect tracked.steer(mount, Vector(4.0, 0.0)).steps.ra == -10
+}

@@ -146,10 +146,8 @@ fn Guider.guide(edit self, sighting: Sighting) -> Answer {
   :guiding(watch) = edit @mode else return @halt(sighting)
   usual_note: Note = if @drift.is_in_sight { :guiding } else { :recovered }
   @drift.observe(sighting.shift)
-  correction = @motors.correction(@drift.wanted_movement())
-  movement = @motors.movement(correction.steps)
-  @drift.record_movement(movement)
-  watch.record(@time, sighting.shift, movement)
+  correction = @drift.steer(@motors, vector.zero)
+  watch.record(@time, sighting.shift, @motors.movement(correction.steps))
   if watch.sees_fault(@motors) { return @halt(sighting) }
   note: Note = if correction.is_limited { :limited } else { usual_note }
   Answer { note, steps: correction.steps, sighting }

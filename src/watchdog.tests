@@ -26,8 +26,7 @@ fn Night.guide(edit self, frames: Int = 1) -> Bool {
     @time += 1.0
     shift = @rig.look()
     @drift.observe(shift)
-    steps = @described.correction(@drift.wanted_movement()).steps
-    @drift.record_movement(@described.movement(steps))
+    steps = @drift.steer(@described, vector.zero).steps
     @watchdog.record(@time, shift, @described.movement(steps))
     if @watchdog.sees_fault(@described) { return false }
     @rig.obey(steps)
