@@ -147,7 +147,7 @@ fn Guider.guide(edit self, sighting: Sighting) -> Answer {
   usual_note: Note = if @drift.is_in_sight { :guiding } else { :recovered }
   @drift.observe(sighting.shift)
   correction = @drift.steer(@motors, vector.zero)
-  watch.record(@time, sighting.shift, @motors.movement(correction.steps))
+  watch.record(@time, sighting.shift, vector.zero, @motors.movement(correction.steps))
   if watch.sees_fault(@motors) { return @halt(sighting) }
   note: Note = if correction.is_limited { :limited } else { usual_note }
   Answer { note, steps: correction.steps, sighting }

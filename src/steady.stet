@@ -4,11 +4,13 @@
 import ./motors { Motor, Motors }
 import ./vector { Vector }
 
-// A good motor's steps may be longer or shorter than described by this share.
-const step_error = 0.3
+// A good motor's steps may be 30% longer or shorter than described. So moving the stars a pixel
+// takes steps that are described as this long, give or take that much.
+const described_pixel = 1.1
+const described_doubt = 0.33
 
-// Shimmer hardly ever makes two frames differ by this much.
-const shimmer_gap = 1.8
+// Shimmer and slack hardly ever make two frames differ by this much.
+const slop = 2.2
 
 // How many of the latest frames have to fit.
 const memory = 15
@@ -62,19 +64,20 @@ type Rate { least: Vector, most: F64 }
 
 fn rate_between(from: Mark, to: Mark) -> Rate {
   moved = to.shift.minus(from.shift)
-  var shortest = moved.minus(to.sent.minus(from.sent)), longest = 0.0
+  as_described = moved.times(described_pixel)
+  var shortest = as_described.minus(to.sent.minus(from.sent)), longest = 0.0
   for made_before in [from.sent, from.surely_made] {
     for made in [to.sent, to.surely_made] {
-      drifted = moved.minus(made.minus(made_before))
+      drifted = as_described.minus(made.minus(made_before))
       if drifted.length() < shortest.length() { shortest = drifted }
       longest = max(longest, drifted.length())
     }
   }
 
-  doubt = shimmer_gap + step_error * moved.length()
+  doubt = slop + described_doubt * moved.length()
   frames = to.time - from.time
   Rate {
     least: shortest.minus(shortest.shortened_to(doubt)).times(1.0 / frames),
-    most: (longest + doubt / (1.0 - step_error)) / frames,
+    most: (longest + doubt) / frames,
   }
 }

@@ -46,14 +46,19 @@ const max_crosstalk = 0.25
 // Stars swing if they go this far to both sides, beyond the two steps that a coarse motor may hunt.
 const min_swing = 4.0
 
-// Where the stars were in one frame, and the movement that its answer ordered.
-type Look { time: F64, shift: Vector, ordered: Vector }
+// It takes steps that are more than this many times as long as described to keep that up.
+const swinging_strength = 1.7
 
-// The same, along one motor's axis or away from home.
-type Reading { offset: F64, ordered: F64 }
+// Where the stars and their home were in one frame, and the movement that its answer ordered.
+type Look { time: F64, shift: Vector, home: Vector, ordered: Vector }
+
+// The same, along one motor's axis or away from home. It's all measured from the latest home, so
+// that `offset` only changes when the stars really move, and not when there's a dither.
+type Reading { offset: F64, home: F64 = 0.0, ordered: F64 }
 
 pub type Watchdog {
   looks: List<Look> = [],
+  home: Vector = vector.zero,
   last_seen: F64 = 0.0,
   learning_until: F64 = 0.0,
   frames_away: F64 = 0.0,
@@ -64,18 +69,20 @@ pub fn Watchdog.new() -> Watchdog { Watchdog {} }
 
 pub fn Watchdog.from_lock(time: F64) -> Watchdog { Watchdog { since_lock: SteadyDrift(time) } }
 
-pub fn Watchdog.record(edit self, time: F64, shift: Vector, ordered: Vector) {
+// `shift` and `home` are measured from where the stars were chosen.
+pub fn Watchdog.record(edit self, time: F64, shift: Vector, home: Vector, ordered: Vector) {
   if edit @since_lock is some(drift) { drift.record(time, shift, ordered) }
-  @frames_away = if shift.length() < at_home { 0.0 } else { @frames_away + 1.0 }
+  @frames_away = if shift.distance_to(home) < at_home { 0.0 } else { @frames_away + 1.0 }
   if time - @last_seen > longest_gap { @looks.clear() }
-  @looks = @looks.last_items(memory - 1) + [Look { time, shift, ordered }]
+  @looks = @looks.last_items(memory - 1) + [Look { time, shift, home, ordered }]
+  @home = home
   @last_seen = time
   if @looks.size == rush_frames and @has_rushed() { @learning_until = time + learning_time }
 }
 
 // Whether the stars left home faster than an ordinary drift, and slower than a knock.
 fn Watchdog.has_rushed(self) -> Bool {
-  distances = [0.0] + @looks.map(look => look.shift.length())
+  distances = [0.0] + @looks.map(look => look.shift.distance_to(look.home))
   rush = mean(distances.last_items(3))
   rush >= min_rush
     and every i in 1..distances.size { distances[i] - distances[i - 1] <= max_rush_share * rush }
@@ -93,18 +100,21 @@ pub fn Watchdog.sees_fault(self, mount: Motors) -> Bool {
 fn Watchdog.may_be_drifting(self, mount: Motors) -> Bool {
   drift = @since_lock else return false
   latest = @looks.last() else return false
-  var gap = 1.0
+  var gap = 1.0, dithered = 0.0
+  for look in @looks { dithered = max(dithered, look.home.distance_to(@home)) }
   for i in 1..@looks.size { gap = max(gap, @looks[i].time - @looks[i - 1].time) }
 
   // An answer corrects half of the error, and may be a frame late. So the stars can lag by three
   // times what they drift between clear frames.
   longest_lag = max(3.0 * gap * drift.fastest, runaway_distance)
-  @frames_away < patience and latest.shift.length() < longest_lag and drift.fits(mount)
+  is_near = latest.shift.distance_to(@home) < longest_lag + dithered
+  @frames_away < patience and is_near and drift.fits(mount)
 }
 
 fn Watchdog.readings(self, mount: Motors, motor: Motor) -> List<Reading> {
   @looks.map(look => Reading {
-    offset: mount.part_along(motor, look.shift),
+    offset: mount.part_along(motor, look.shift.minus(@home)),
+    home: mount.part_along(motor, look.home.minus(@home)),
     ordered: mount.part_along(motor, look.ordered),
   })
 }
@@ -112,8 +122,8 @@ fn Watchdog.readings(self, mount: Motors, motor: Motor) -> List<Reading> {
 // Slanted axes magnify the shimmer in a motor's readings, so this goes by the plain distance.
 fn Watchdog.has_run_away(self) -> Bool {
   readings = @looks.map(look => Reading {
-    offset: look.shift.length(),
-    ordered: look.shift.plus(look.ordered).length() - look.shift.length(),
+    offset: look.shift.distance_to(@home),
+    ordered: look.shift.plus(look.ordered).distance_to(@home) - look.shift.distance_to(@home),
   })
 
   readings.last() is some(latest) and latest.offset >= runaway_distance and has_climbed(readings)
@@ -149,8 +159,7 @@ expect climb([0.0, 50.0, 0.0]) == 0.0
 expect climb([-9.0, 1.0, 2.0, 4.0]) == 3.0
 
 fn is_stuck(readings: [Reading], other: [Reading]) -> Bool {
-  offsets = readings.map(reading => reading.offset)
-  if not has_stalled(offsets) or effort(readings) < max_crosstalk * effort(other) { return false }
+  if not has_stalled(readings) or effort(readings) < max_crosstalk * effort(other) { return false }
 
   // Where it had been sent by each frame. The last answer may be late, so half of that counts.
   var places = List<(F64, F64)>(), sent = 0.0, latest = 0.0
@@ -175,11 +184,14 @@ fn is_stuck(readings: [Reading], other: [Reading]) -> Bool {
 fn effort(readings: [Reading]) -> F64 { readings.sum(reading => reading.ordered.abs()) }
 
 // A motor that holds the stars at home against a fast drift doesn't seem to move them either.
-fn has_stalled(offsets: [F64]) -> Bool {
-  outward = mean(offsets).sign()
-  quarters = offsets.chunks(memory / 4).map(quarter => outward * mean(quarter))
-  last = quarters.last() else return false
-  quarters.all(offset => stalled_offset <= offset <= last + stalled_progress)
+fn has_stalled(readings: [Reading]) -> Bool {
+  offsets = readings.map(reading => reading.offset)
+  (usual, last) = (mean(offsets), mean(offsets.last_items(memory / 4)))
+  readings.chunks(memory / 4).all(quarter => {
+    away = quarter.map(reading => (usual - reading.home).sign() * (reading.offset - reading.home))
+    progress = quarter.map(reading => (usual - reading.home).sign() * (reading.offset - last))
+    mean(away) >= stalled_offset and mean(progress) <= stalled_progress
+  })
 }
 
 // `made / asked` is the slope of the line that best fits the offsets to the places.
@@ -195,17 +207,29 @@ fn response(places: [(F64, F64)]) -> Response {
 
 // A motor that's far too strong overshoots again and again. A good one's swings die down quickly.
 fn is_swinging(readings: [Reading], step_length: F64) -> Bool {
+  // Dithers to and fro can swing the stars with a good motor too.
+  if readings.any(reading => reading.home != 0.0) and not has_overshot(readings) { return false }
   swings = readings.chunks(memory / 4).map(quarter => swing_of(quarter))
   swings.all(swing => swing >= min_swing + 2.0 * step_length)
     and every i in 1..swings.size { swings[i] >= swings[i - 1] / 2.0 }
+}
+
+// Whether the stars have traveled much further than they were sent, leaving out one knock.
+fn has_overshot(readings: [Reading]) -> Bool {
+  var moves = List<F64>()
+  for i in 2..readings.size {
+    moves.push((readings[i].offset - readings[i - 1].offset).abs())
+  }
+
+  climb(moves) > swinging_strength * effort(readings)
 }
 
 // How far the stars went to both sides of home.
 fn swing_of(readings: [Reading]) -> F64 {
   var ahead = 0.0, behind = 0.0
   for reading in readings {
-    ahead = max(ahead, reading.offset)
-    behind = max(behind, -reading.offset)
+    ahead = max(ahead, reading.offset - reading.home)
+    behind = max(behind, reading.home - reading.offset)
   }
 
   min(ahead, behind)

@@ -1,4 +1,5 @@
 import random
+import ./dither { Home }
 import ./drift { Drift }
 import ./rig { Rig, draw }
 
@@ -8,6 +9,7 @@ type Night {
   described: Motors,
   drift: Drift = Drift.new(),
   watchdog: Watchdog = Watchdog.from_lock(0.0),
+  home: Home = vector.zero,
   time: F64 = 0.0,
 }
 
@@ -26,8 +28,8 @@ fn Night.guide(edit self, frames: Int = 1) -> Bool {
     @time += 1.0
     shift = @rig.look()
     @drift.observe(shift)
-    steps = @drift.steer(@described, vector.zero).steps
-    @watchdog.record(@time, shift, @described.movement(steps))
+    steps = @drift.steer(@described, @home).steps
+    @watchdog.record(@time, shift, @home, @described.movement(steps))
     if @watchdog.sees_fault(@described) { return false }
     @rig.obey(steps)
   }
@@ -202,4 +204,53 @@ test "and it doesn't hide a reversed one" {
   night.rig.drifted = Vector(knock, 0.0)
   expect not night.guide(30)
   expect night.rig.error().length() < knock + 25.0
+}
+
+// Moves home to anywhere within `reach` of where the stars were chosen.
+fn Night.dither(edit self, reach: F64) {
+  @home = Vector(draw(edit @rig.rng, -reach, reach), draw(edit @rig.rng, -reach, reach))
+}
+
+test "good motors aren't halted for dithers, however large or frequent, and hold the last one" {
+  var night = Night(each(0..100))
+  for edit axis in night.rig.axes { axis.strength = draw(edit night.rig.rng, 0.7, 1.3) }
+  (reach, interval) = (each(3.0, 20.0), each(1, 3, 15))
+  for _ in 0..60 / interval {
+    night.dither(reach)
+    expect night.guide(interval)
+  }
+
+  night.cloud_over(night.rig.rng.below(20))
+  while night.rig.error().distance_to(night.home) > 3.0 {
+    expect night.time < 500.0 and night.guide()
+  }
+
+  expect night.guide(40)
+  expect night.rig.error().distance_to(night.home) < 1.0
+}
+
+test "nor for dithers in a fast drift" {
+  var night = fast_night(each(0..200))
+  night.rig.rate = night.rig.rate.times(0.6)
+  expect night.guide(night.rig.rng.below(8))
+  for _ in 0..4 {
+    night.dither(20.0)
+    expect night.guide(40)
+  }
+}
+
+test "dithers don't hide a motor that's stuck, reversed or far too strong" {
+  var night = Night(each(0..20))
+  night.set_motors(Vector(0.1, 0.0), Vector(0.0, 0.1), 50)
+  night.rig.lateness = 1.0
+  expect night.guide(each(0, 10, 100))
+  (strength, deadline) = each((0.0, 30.0), (-1.0, 10.0), (4.0, 60.0))
+  night.rig.axes[1].strength = strength
+  (start, interval) = (night.time, each(4, 10, 100))
+  night.home = Vector(5.0, 5.0)
+  while night.time - start <= deadline and night.guide(interval) {
+    night.home = night.home.times(-1.0)
+  }
+
+  expect night.time - start <= deadline
 }
