@@ -1,6 +1,7 @@
 // What the controller is told about one frame.
 import ./motors { Motors, Steps }
 import ./pattern { Sighting }
+import ./vector { Vector }
 
 pub table Note  | word: Str {
   no_setup      | "no-setup"       // the connection has no accepted SETUP
@@ -25,6 +26,7 @@ pub data Answer {
   note: Note,
   steps: Steps = motors.still,
   sighting: Sighting? = none,
+  home: Vector = vector.zero,  // which the reported shift is measured from
   measured: Motors? = none,
 }
 

@@ -3,6 +3,7 @@ import ./answer { Answer, Note }
 import ./calibration { Calibration }
 import ./choosing
 import ./contrast
+import ./dither { Home, Refusal }
 import ./drift { Drift }
 import ./frame { Camera, Frame }
 import ./motors { Motors }
@@ -18,7 +19,8 @@ pub type Guider {
   pub readonly camera: Camera,
   pub readonly motors: Motors,  // as last measured, or else as described
   described: Motors,
-  known: Pattern = Pattern {},  // empty until the guide stars have been chosen
+  known: Pattern = Pattern {},            // empty until the guide stars have been chosen
+  pub readonly home: Home = vector.zero,  // the latest accepted dither
   drift: Drift = Drift.new(),
   mode: Mode = :guiding(Watchdog.new()),
   time: F64 = 0.0,  // how many frames have come, whether or not they could be used
@@ -62,8 +64,15 @@ pub fn Guider.answer(edit self, image: Frame) -> Answer {
     identical(@known.homes, choosing.choose(image, @camera.saturation).map(star => star.center))
   }
 
-  // Once the stars are chosen, nothing changes where they're brought back to.
+  // Once the stars are chosen, no frame changes where they're brought back to.
+  claim identical(@home, old @home) and identical(result.home, @home)
   claim if not (old @known.homes).is_empty() { identical(@known, old @known) }
+
+  // Every correction aims there, and no other answer uses up a dither.
+  claim identical(
+    @drift.home,
+    if result.note is :guiding | :recovered | :limited { @home } else { old @drift.home },
+  )
 
   // No frame ends a halt, or moves a motor during one.
   claim if (old self).is_halted() or result.note is :halted {
@@ -79,13 +88,29 @@ pub fn Guider.answer(edit self, image: Frame) -> Answer {
   }
 
   @count_frame()
-  if @known.homes.is_empty() { @lock_on(image) } else { @follow(image) }
+  given = if @known.homes.is_empty() { @lock_on(image) } else { @follow(image) }
+  Answer { ..given, home: @home }
+}
+
+// Moves home, for the next correction to take the stars there. Returns none if that's accepted.
+pub fn Guider.dither(edit self, home: Home) -> Refusal? {
+  claim identical(self, if result is none { Guider { ..old self, home } } else { old self })
+  claim (result == :no_stars) == @known.homes.is_empty()
+  claim if not @known.homes.is_empty() { (result == :busy) == (@trial_frames_left() > 0) }
+  claim if home == vector.zero { result != :no_room }
+
+  if @known.homes.is_empty() { return :no_stars }
+  if @mode is :calibrating(_) { return :busy }
+  if not dither.has_room(@camera, @known.homes, home) { return :no_room }
+  @home = home
+  none
 }
 
 // Starts measuring the motors afresh. Returns false if there are no guide stars to measure them by.
 pub fn Guider.calibrate(edit self) -> Bool {
   claim result == not @known.homes.is_empty()
   claim identical(@known, old @known) and identical(@motors, old @motors)
+  claim identical(@home, old @home)
   claim if result { @trial_frames_left() == 150 } else { identical(self, old self) }
 
   if @known.homes.is_empty() { return false }
@@ -127,7 +152,7 @@ fn Guider.follow(edit self, image: Frame) -> Answer {
   }
 
   :calibrating(trials) = edit @mode else return @guide(sighting)
-  @drift = Drift(sighting.shift)  // Whatever it had learned rested on the old motors.
+  @drift = Drift(sighting.shift, @drift.home)  // Whatever it had learned rested on the old motors.
   space = Room(image, voters, @known.homes, sighting.shift)
   match trials.advance(@described, @time, sighting.shift, space) {
     :trying(steps) => Answer { note: :calibrating, steps, sighting }
@@ -146,8 +171,8 @@ fn Guider.guide(edit self, sighting: Sighting) -> Answer {
   :guiding(watch) = edit @mode else return @halt(sighting)
   usual_note: Note = if @drift.is_in_sight { :guiding } else { :recovered }
   @drift.observe(sighting.shift)
-  correction = @drift.steer(@motors, vector.zero)
-  watch.record(@time, sighting.shift, vector.zero, @motors.movement(correction.steps))
+  correction = @drift.steer(@motors, @home)
+  watch.record(@time, sighting.shift, @home, @motors.movement(correction.steps))
   if watch.sees_fault(@motors) { return @halt(sighting) }
   note: Note = if correction.is_limited { :limited } else { usual_note }
   Answer { note, steps: correction.steps, sighting }
@@ -157,6 +182,6 @@ fn Guider.halt(edit self, sighting: Sighting) -> Answer {
   proved require sighting.shift.is_within(pattern.max_shift)
 
   @mode = :halted
-  @drift = Drift(sighting.shift)
+  @drift = Drift(sighting.shift, @drift.home)
   Answer { note: :halted, sighting }
 }

@@ -295,3 +295,12 @@ test "misdescribed motors are halted, measured, and then bring the same stars ho
   expect telescope.guider.motors.step(:dec).distance_to(Vector(0.03, -0.04)) < 0.001
   expect telescope.error.length() < 0.1
 }
+
+test "a dither outlasts measuring, however much of it had been ordered" {
+  var telescope = locked_telescope()
+  expect telescope.guider.dither(Vector(3.0, -2.0)) is none
+  for _ in 0..each(0, 1, 10) { _ = telescope.look() }
+  expect telescope.guider.calibrate()
+  expect List.filled_by(150, _ => telescope.look().note).last() == :guiding
+  expect telescope.error.distance_to(Vector(3.0, -2.0)) < 0.1
+}

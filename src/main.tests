@@ -187,3 +187,42 @@ test "measuring ends a halt, starts afresh when it's asked for again, and ends a
     expect send("a", star_frame(4, 0.0, 9.0)) == "NUDGE 4 0 0 no-setup\n"
   })
 }
+
+test "a dither's refusals come in order, and change nothing" with scenarios {
+  with_server(() => {
+    bad = "ERROR bad-dither expected X,Y with each from -20 to 20\n"
+    no_stars = "ERROR no-stars no guide stars have been chosen\n"
+    expect send("a", "DITHER 1,1\nDITHER 21,0\n{setup}DITHER 0,0\n")
+      == no_stars + bad + ready + no_stars
+    _ = send("a", star_frame(1, 0.0, 5.0))
+    expect send("a", "DITHER\nDITHER 0,20\n")
+      == bad + "ERROR no-room too few guide stars would be 8 pixels from the edge\n"
+    expect send("a", star_frame(2, 0.0, 5.0)) == "NUDGE 2 0 0 guiding stars=6 shift=0.00,0.00\n"
+    expect send("a", "CALIBRATE\nDITHER 0,21\nDITHER 0,20\n")
+      == "CALIBRATING\n{bad}ERROR busy the motors are being measured\n"
+    expect send("a", star_frame(3, 0.0, 5.0)) == "NUDGE 3 0 0 calibrating stars=6 shift=0.00,0.00\n"
+  })
+}
+
+test "a dither waits for the stars, keeps to the limit, and ends at a setup" with scenarios {
+  with_server(() => {
+    _ = send("a", concat([setup, star_frame(1, 0.0, 0.0)]))
+    expect send("a", "DITHER 3,0\r\n") == "DITHERING\n"
+    expect send("a", blank_frame(2)) == "NUDGE 2 0 0 clouded\n"
+    expect send("a", blank_frame(3, 4)) == "NUDGE 3 0 0 wrong-size\n"
+    expect send("a", star_frame(4, 0.0, 0.0)) == "NUDGE 4 20 0 limited stars=6 shift=-3.00,0.00\n"
+    expect send("a", "DITHER 3,0\n") == "DITHERING\n"
+    expect send("a", star_frame(5, 2.0, 0.0)) == "NUDGE 5 10 0 guiding stars=6 shift=-1.00,0.00\n"
+    expect send("a", star_frame(6, 3.0, 0.0)) == "NUDGE 6 0 0 guiding stars=6 shift=0.00,0.00\n"
+    _ = send("a", concat(["DITHER 1,1\n", setup, star_frame(7, 3.0, 0.0)]))
+    expect send("a", star_frame(8, 3.0, 0.0)) == "NUDGE 8 0 0 guiding stars=6 shift=0.00,0.00\n"
+  })
+}
+
+test "a dither moves home during a halt, and no motor" with scenarios {
+  with_server(() => {
+    _ = run_away("a")
+    expect send("a", "DITHER 3,-2\n") == "DITHERING\n"
+    expect send("a", star_frame(8, 0.0, 0.0)) == "NUDGE 8 0 0 halted stars=6 shift=-3.00,2.00\n"
+  })
+}

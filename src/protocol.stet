@@ -3,9 +3,9 @@ part proofs/protocol
 
 import ./answer { Answer }
 import ./calibration
+import ./dither { Home }
 import ./frame { Camera, Side }
 import ./motors { Limit, Motors, Steps }
-import ./pattern { Sighting }
 import ./vector { Vector }
 
 pub data Setup { camera: Camera, motors: Motors }
@@ -19,7 +19,13 @@ pub table SetupError | reply: Str {
 }
 
 // A frame's line is followed by `size` bytes. Its `id` is the controller's own, and is only echoed.
-pub type Request = set_up(Setup) | bad_setup(SetupError) | calibrate | frame(id: u64, size: u64)
+pub type Request =
+  | set_up(Setup)
+  | bad_setup(SetupError)
+  | calibrate
+  | dither(Home)
+  | bad_dither
+  | frame(id: u64, size: u64)
 
 // Returns none if the line isn't a command.
 pub fn parse_request(line: [u8]) -> Request? {
@@ -30,6 +36,7 @@ pub fn parse_request(line: [u8]) -> Request? {
       :set_up(setup)
     }
     ["CALIBRATE"] => :calibrate
+    ["DITHER", ..] => if parse_home(words[1..]) is some(home) { :dither(home) } else { :bad_dither }
     ["FRAME", id, size] => :frame(try id.to_u64(), try size.to_u64())
     else => none
   }
@@ -65,6 +72,11 @@ fn parse_saturation(text: Str) -> u16? {
 fn parse_vector(text: Str) -> Vector? {
   (x, y) = text.cut(',')
   Vector { x: try x.to_float(), y: try (try y).to_float() }
+}
+
+fn parse_home(words: [Str]) -> Home? {
+  [offset] = words else return none
+  Home.of(try parse_vector(offset))
 }
 
 fn parse_limit(text: Str) -> Limit? { Limit.of(try text.to_int()) }
@@ -103,8 +115,9 @@ fn quality(given: Answer) -> Text {
   claim result == "" or result.starts_with(" ")
   claim not result.has('\n')
 
-  Sighting { shift, agreeing } = given.sighting else return ""
-  " stars={agreeing} shift={hundredths(shift.x)},{hundredths(shift.y)}{results(given)}"
+  sighting = given.sighting else return ""
+  shift = sighting.shift.minus(given.home)
+  " stars={sighting.agreeing} shift={hundredths(shift.x)},{hundredths(shift.y)}{results(given)}"
 }
 
 fn results(given: Answer) -> Text {

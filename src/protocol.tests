@@ -40,6 +40,12 @@ expect parse_request("FRAME 7") is none
 expect parse_request("CALIBRATE") is some(:calibrate)
 expect parse_request("CALIBRATE now") is none
 
+test "a dither is just two numbers from -20 to 20" {
+  expect parse_request("DITHER  +2e1,-20 ") is some(:dither(home)) and home == Vector(20.0, -20.0)
+  rest = each("", "1", "1,", "1, 1", "1,1,1", "1,1 now", "nan,0", "0,inf", "21,0", "0,-20.5")
+  expect parse_request("DITHER {rest}") is some(:bad_dither)
+}
+
 test "a setup takes measured motors just as they're printed" (x: i16, y: i16) {
   scale = each(1.1e-8, 1.3e-6, 0.003)
   ra = Vector(

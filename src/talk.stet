@@ -6,9 +6,11 @@ import tasks
 import server/listener { Connection }
 import server/slots
 import ./answer { Answer }
+import ./dither { Refusal }
 import ./frame
 import ./guider { Guider }
 import ./protocol { Request }
+import ./vector
 
 const max_line_size = 256
 const bad_command = "ERROR bad-command"
@@ -93,11 +95,28 @@ fn handle_request(edit connection: Connection, edit session: Guider?, request: R
   claim match request {
     :set_up(setup) => session?.motors.limit == setup.motors.limit
     :bad_setup(_) => session is none
-    :calibrate | :frame(_, _) => session?.motors.limit == (old session)?.motors.limit
+    :calibrate | :dither(_) | :bad_dither | :frame(_, _) =>
+      session?.motors.limit == (old session)?.motors.limit
   }
 
-  // A halt begins with the answer that says so, and no frame ends it.
-  claim if request is :frame(_, _) and is_halted(old session) { is_halted(session) }
+  // Only a setup or an accepted dither moves home.
+  claim match request {
+    :set_up(_) => session?.home == vector.zero
+    :bad_setup(_) => true
+    :dither(home) => if Guider.dither returned none {
+      session?.home == home
+    } else {
+      identical(session, old session)
+    }
+    :bad_dither => identical(session, old session)
+    :calibrate | :frame(_, _) => session?.home == (old session)?.home
+  }
+
+  // A halt begins with the answer that says so, and no frame or dither ends it.
+  claim if request is :frame(_, _) | :dither(_) | :bad_dither and is_halted(old session) {
+    is_halted(session)
+  }
+
   claim if last read_frame returned given and given.note is :halted { is_halted(session) }
 
   reply = match request {
@@ -113,8 +132,18 @@ fn handle_request(edit connection: Connection, edit session: Guider?, request: R
     :calibrate => if edit session is some(current) and current.calibrate() {
       "CALIBRATING"
     } else {
-      "ERROR no-stars no guide stars have been chosen"
+      "{Refusal.no_stars.reply}"
     }
+    :dither(home) => {
+      refusal: Refusal? = if edit session is some(current) {
+        current.dither(home)
+      } else {
+        :no_stars
+      }
+
+      if refusal is some(reason) { "{reason.reply}" } else { "DITHERING" }
+    }
+    :bad_dither => "{Refusal.bad_dither.reply}"
     :frame(id, size) => protocol.answer_line(id, read_frame(edit connection, edit session, size))
   }
 
@@ -144,6 +173,7 @@ fn read_frame(edit connection: Connection, edit session: Guider?, size: u64) -> 
   }
 
   claim session?.motors.limit == (old session)?.motors.limit
+  claim session?.home == (old session)?.home
   claim if is_halted(old session) or (succeeds and result.note is :halted) { is_halted(session) }
 
   edit current = session else {
