@@ -254,3 +254,16 @@ test "dithers don't hide a motor that's stuck, reversed or far too strong" {
 
   expect night.time - start <= deadline
 }
+
+test "a drift of 2 pixels a frame is followed on each of 200 nights" {
+  (lateness, slack) = (each(0, 1), each(0, 1))
+  var night = Night(4 * each(0..50) + 2 * lateness + slack)
+  night.set_motors(Vector(0.1, 0.0), Vector(0.0, 0.1), 50)
+  night.rig = Rig { ..night.rig, shimmer: 0.3, rate: Vector(2.0, 0.0), lateness: F64(lateness) }
+  for edit axis in night.rig.axes {
+    axis.slack = F64(slack)
+    axis.turned = draw(edit night.rig.rng, 0.0, axis.slack)
+  }
+
+  expect night.guide(60)
+}

@@ -65,6 +65,8 @@ with server():
     check(controller, "spots", spots, (0, 0, "lost"))
     check(controller, "mesh", mesh, (0, 0, "clouded"))
     check(controller, "moved crowd", moved_down(crowd, SIDE, 90), (0, -20, "limited"))
+    assert controller.say("DITHER 0,-20") == "DITHERING"
+    check(controller, "dithered crowd", crowd, (0, -20, "limited"))
     assert controller.say("CALIBRATE") == "CALIBRATING"
     check(controller, "crowd", crowd, (0, 0, "calibrating"))
     check(controller, "spots", spots, (0, 0, "lost"))

@@ -10,12 +10,13 @@ FIELD = [32 + 34j, 63 + 31j, 94 + 45j, 38 + 71j, 68 + 62j, 85 + 95j]  # as compl
 
 rng = random.Random(1)
 SKY = array.array("H", (round(rng.gauss(1000, 10)) for _ in range(2 * SIDE * SIDE)))
+QUIET_SKY = array.array("H", [1000] * len(SKY))
 
 
-def expose(places):
+def expose(places, sky=SKY):
     """Paints stars that are 3 pixels wide."""
     start = rng.randrange(SIDE * SIDE)
-    pixels = SKY[start : start + SIDE * SIDE]
+    pixels = sky[start : start + SIDE * SIDE]
     for place in places:
         for y in range(max(int(place.imag) - 7, 0), min(int(place.imag) + 8, SIDE)):
             for x in range(max(int(place.real) - 7, 0), min(int(place.real) + 8, SIDE)):
@@ -37,20 +38,24 @@ class Motor:
 class Telescope(Controller):
     """A worn one has a pixel of slack, and makes each movement a frame late."""
 
+    setup, sky, shimmer = SETUP, SKY, SHIMMER
+
     def __init__(self, ra=0.1, dec=0.1j, is_worn=False, stars=FIELD, drift=0.04 + 0.03j):
-        super().__init__(SETUP)
+        super().__init__(self.setup)
+        self.limit = int(self.setup.split("limit=")[1])
         self.ra, self.dec = Motor(ra, int(is_worn)), Motor(dec, int(is_worn))
         self.stars, self.drift = stars, drift
         self.owed = [(0, 0)] if is_worn else []
         self.error = self.driven = 0j
-        assert self.ask(expose(stars)) == (0, 0, "locked")
+        assert self.ask(expose(stars, self.sky)) == (0, 0, "locked")
 
     def look(self, frame=None):
         """Sends the stars, or else the given frame, and obeys the answer. Returns its note."""
         self.error += self.drift
-        shift = self.error + complex(rng.gauss(0, SHIMMER), rng.gauss(0, SHIMMER))
-        *steps, note = self.ask(frame or expose([star + shift for star in self.stars]))
-        assert max(map(abs, steps)) <= LIMIT
+        shift = self.error + complex(rng.gauss(0, self.shimmer), rng.gauss(0, self.shimmer))
+        *steps, note = self.ask(frame or expose([star + shift for star in self.stars], self.sky))
+        self.steps = tuple(steps)
+        assert max(map(abs, steps)) <= self.limit
         if note not in ("guiding", "recovered", "limited"):
             assert 0 in steps if note == "calibrating" else steps == [0, 0], (note, steps)
         if note in ("calibrating", "halted"):

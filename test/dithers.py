@@ -1,0 +1,119 @@
+#!/usr/bin/env python3
+"""Dithers simulated mounts through the built server."""
+from controller import Controller, server
+from telescope import QUIET_SKY, SETUP, Telescope, expose, rng
+
+
+class Ordinary(Telescope):
+    setup = SETUP.replace("limit=50", "limit=500")
+
+    def run(self, frames):
+        assert all(self.look() != "halted" for _ in range(frames))
+
+    def dither(self, place):
+        """Returns the steps that it leads to."""
+        assert self.say(f"DITHER {place}") == "DITHERING"
+        assert self.look() == "guiding"
+        return self.steps
+
+    def refusal(self, line):
+        word, code, _reason = self.say(line).split(" ", 2)
+        assert word == "ERROR"
+        return code
+
+
+class Perfect(Ordinary):
+    """It has no noise, shimmer, drift or slack."""
+
+    sky, shimmer = QUIET_SKY, 0
+
+    def __init__(self, **options):
+        super().__init__(drift=0, **options)
+
+
+def dithers_are_ordered_in_full_and_do_not_add_up():
+    scope = Perfect()
+    assert scope.dither("3,-2") == (30, -20)
+    assert scope.fields == {"stars": "6", "shift": "-3.00,2.00"}
+    for _ in range(50):
+        assert (scope.look(), scope.steps) == ("guiding", (0, 0))
+        assert all(abs(float(part)) <= 0.01 for part in scope.fields["shift"].split(","))
+    assert scope.dither("1,1") == (-20, 30)
+    scope.run(10)
+    assert scope.dither("0,0") == (-10, -10)
+    scope.run(10)
+    assert scope.say("DITHER 4,4") == "DITHERING"
+    assert scope.dither("1.5,0") == (15, 0)
+
+
+def a_late_dither_is_not_ordered_again():
+    class Turned(Perfect):
+        setup = Perfect.setup.replace("ra=0.1,0 dec=0,0.1", "ra=0,0.2 dec=-0.1,0")
+
+    scope = Turned(ra=0.2j, dec=-0.1)
+    scope.owed.append((0, 0))
+    assert scope.dither("3,-2") == (-10, -30)
+    assert scope.error == 0
+    for _ in range(50):
+        scope.run(1)
+        assert abs(scope.error - (3 - 2j)) <= 0.5
+
+
+def bad_dithers_change_nothing():
+    fresh = Controller(Perfect.setup)
+    assert fresh.say("DITHER 1,1").startswith("ERROR no-stars ")
+    assert fresh.say("DITHER 21,0").startswith("ERROR bad-dither ")
+    scope = Perfect()
+    for rest in "", " 1", " 1,1 now", " nan,0", " 0,-20.5":
+        assert scope.refusal("DITHER" + rest) == "bad-dither"
+    assert (scope.look(), scope.steps) == ("guiding", (0, 0))
+    assert scope.dither("20,-20") == (200, -200)
+
+
+def a_dither_needs_room():
+    scope = Perfect(stars=[40 + 40j, 60 + 90j, 117 + 60j])
+    assert scope.dither("-4,0") == (-40, 0)
+    scope.run(10)
+    assert scope.refusal("DITHER 4,0") == "no-room"
+    scope.run(10)
+    assert abs(scope.error + 4) < 0.01
+    assert scope.dither("1,0") == (50, 0)
+    assert scope.dither("2,0") == (10, 0)  # That leaves just 8 pixels.
+
+
+def a_dither_holds_until_a_setup():
+    scope = Perfect()
+    scope.dither("3,-2")
+    scope.run(10)
+    assert all(scope.look(expose([], QUIET_SKY)) == "clouded" for _ in range(20))
+    scope.error += 4
+    scope.run(40)
+    assert abs(scope.error - (3 - 2j)) <= 0.5
+
+    def interruption():
+        assert scope.refusal("DITHER 1,1") == "busy"
+
+    assert scope.calibrate(interruption) == "calibrated"
+    scope.run(40)
+    assert abs(scope.error - (3 - 2j)) <= 0.5
+    assert scope.say(f"SETUP {scope.setup}").startswith("READY")
+    assert (scope.look(), scope.look(), scope.steps) == ("locked", "guiding", (0, 0))
+
+
+def a_worn_mount_is_dithered_all_night():
+    for length in 0.13, 0.07:
+        scope = Ordinary(length, length * 1j, is_worn=True)
+        for _ in range(40):
+            x, y = rng.uniform(-10, 10), rng.uniform(-10, 10)
+            scope.dither(f"{x},{y}")
+            scope.run(39)
+            assert abs(scope.error - complex(x, y)) <= 1
+
+
+with server():
+    dithers_are_ordered_in_full_and_do_not_add_up()
+    a_late_dither_is_not_ordered_again()
+    bad_dithers_change_nothing()
+    a_dither_needs_room()
+    a_dither_holds_until_a_setup()
+    a_worn_mount_is_dithered_all_night()
