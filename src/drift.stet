@@ -1,7 +1,7 @@
 // Tells the telescope's drift from the shimmer that moves all the stars together. Drift carries on
 // from one frame to the next, and shimmer doesn't. Distances are in pixels, and time is in frames.
 import ./dither { Home }
-import ./motors { Correction, Motors }
+import ./motors { Correction, Motors, max_movement }
 import ./pattern { max_shift }
 import ./vector { Vector }
 
@@ -144,6 +144,10 @@ fn Drift.wanted_movement(self) -> Vector {
 
 // Takes in what the motors were really told, after rounding and the limit.
 fn Drift.record_movement(edit self, movement: Vector) {
+  proved require @is_bounded() and @offset.is_within(1.001e10) and @last_shift.is_within(max_shift)
+  proved require movement.is_within(max_movement)
+  claim @is_bounded()
+
   @offset = @offset.plus(movement)
   @last_shift = @last_shift.plus(movement)
   @stride = movement.plus(@rate)

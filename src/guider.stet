@@ -26,6 +26,7 @@ pub type Guider {
   time: F64 = 0.0,  // how many frames have come, whether or not they could be used
 }
   claim @drift.is_bounded() and @motors.limit == @described.limit
+  claim if @known.homes.is_empty() { @mode is :guiding(_) }
   // There are three to twelve guide stars, and no two are close.
   claim @known.homes.is_empty()
     or (3 <= @known.homes.size <= 12 and choosing.are_apart(@known.homes))
@@ -68,11 +69,10 @@ pub fn Guider.answer(edit self, image: Frame) -> Answer {
   claim identical(@home, old @home) and identical(result.home, @home)
   claim if not (old @known.homes).is_empty() { identical(@known, old @known) }
 
-  // Every correction aims there, and no other answer uses up a dither.
-  claim identical(
-    @drift.home,
-    if result.note is :guiding | :recovered | :limited { @home } else { old @drift.home },
-  )
+  // Every correction aims there, and an answer that can't carry one doesn't use up a dither.
+  spec corrects = result.note is :guiding | :recovered | :limited
+  claim if corrects { identical(@drift.home, @home) }
+  claim if not corrects { identical(@drift.home, old @drift.home) }
 
   // No frame ends a halt, or moves a motor during one.
   claim if (old self).is_halted() or result.note is :halted {
@@ -142,6 +142,8 @@ fn voters_in(image: Frame, saturation: u16) -> List<Star> {
 }
 
 fn Guider.follow(edit self, image: Frame) -> Answer {
+  proved require not @known.homes.is_empty()
+
   voters = voters_in(image, @camera.saturation)
   seen = voters.map(star => star.center)
   sighting = @known.recognize(seen, image.pixels.size, @drift.last_shift) else {
@@ -166,20 +168,22 @@ fn Guider.follow(edit self, image: Frame) -> Answer {
 }
 
 fn Guider.guide(edit self, sighting: Sighting) -> Answer {
-  proved require sighting.shift.is_within(pattern.max_shift)
+  proved require sighting.shift.is_within(pattern.max_shift) and not @known.homes.is_empty()
 
   :guiding(watch) = edit @mode else return @halt(sighting)
   usual_note: Note = if @drift.is_in_sight { :guiding } else { :recovered }
-  @drift.observe(sighting.shift)
-  correction = @drift.steer(@motors, @home)
+  var tracked = @drift  // It's dropped on a halt, since the steps are then never sent.
+  tracked.observe(sighting.shift)
+  correction = tracked.steer(@motors, @home)
   watch.record(@time, sighting.shift, @home, @motors.movement(correction.steps))
   if watch.sees_fault(@motors) { return @halt(sighting) }
+  @drift = tracked
   note: Note = if correction.is_limited { :limited } else { usual_note }
   Answer { note, steps: correction.steps, sighting }
 }
 
 fn Guider.halt(edit self, sighting: Sighting) -> Answer {
-  proved require sighting.shift.is_within(pattern.max_shift)
+  proved require sighting.shift.is_within(pattern.max_shift) and not @known.homes.is_empty()
 
   @mode = :halted
   @drift = Drift(sighting.shift, @drift.home)
