@@ -29,15 +29,15 @@ type Dither =
 pub type Drift {
   pub readonly home: Home = vector.zero,  // as of the last answer that could move the stars
   dither: Dither = :done,
-  // how far the last answer moves them, less the drift that it undoes
-  stride: Vector = vector.zero,
+  stride: Vector = vector.zero,  // the last answer's movement, less the drift that it undoes
+  unmade: Vector = vector.zero,  // how much of a dither the last clear frame didn't show yet
 
   offset: Vector = vector.zero,  // how far from home the stars would be, in still air
   rate: Vector = vector.zero,    // how far they drift in one frame
   shimmer: F64 = first_shimmer,  // how far they usually jump about between frames
 
   // Their shift when they were last seen, plus the movement that has been ordered since.
-  pub readonly last_shift: Vector = vector.zero,
+  last_shift: Vector = vector.zero,
   pub readonly is_in_sight: Bool = true,
 }
 
@@ -68,7 +68,8 @@ pub fn Drift.observe(edit self, shift: Vector) {
 
   reach = shimmer_reach * @shimmer
   var expected = @offset.plus(@rate)
-  seen = @with_dither_made(shift.minus(@home), expected)
+  @unmade = @unmade_dither(expected.minus(shift.minus(@home)))
+  seen = shift.minus(@home).plus(@unmade)
 
   // What's left of an unfinished correction is forgotten if the stars are clearly nearer to home.
   if seen.distance_to(expected) > seen.length() + reach { expected = vector.zero }
@@ -95,11 +96,14 @@ pub fn Drift.observe(edit self, shift: Vector) {
 
 // Stars that are short of where a dither sends them may yet get there, since it may be a frame
 // late. Correcting that would order it twice.
-fn Drift.with_dither_made(self, offset: Vector, expected: Vector) -> Vector {
-  if not (@is_in_sight and @dither is :ordering | :ordered) { return offset }
-  unmade = expected.minus(offset).along(@stride)
-  if unmade > 0.0 { offset.plus(@stride.times(min(unmade, 1.0))) } else { offset }
+fn Drift.unmade_dither(self, shortfall: Vector) -> Vector {
+  if not (@is_in_sight and @dither is :ordering | :ordered) { return vector.zero }
+  share = shortfall.along(@stride)
+  if share > 0.0 { @stride.times(min(share, 1.0)) } else { vector.zero }
 }
+
+// Where to look for the stars first.
+pub fn Drift.expected_shift(self) -> Vector { @last_shift.plus(@unmade) }
 
 // Takes in a frame that didn't show the stars.
 pub fn Drift.lose_sight(edit self) { @is_in_sight = false }

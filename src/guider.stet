@@ -146,7 +146,7 @@ fn Guider.follow(edit self, image: Frame) -> Answer {
 
   voters = voters_in(image, @camera.saturation)
   seen = voters.map(star => star.center)
-  sighting = @known.recognize(seen, image.pixels.size, @drift.last_shift) else {
+  sighting = @known.recognize(seen, image.pixels.size, @drift.expected_shift()) else {
     @drift.lose_sight()
     return Answer {
       note: if pattern.is_quorum(seen.size, @known.homes.size) { :lost } else { :clouded },

@@ -304,3 +304,18 @@ test "a dither outlasts measuring, however much of it had been ordered" {
   expect List.filled_by(150, _ => telescope.look().note).last() == :guiding
   expect telescope.error.distance_to(Vector(3.0, -2.0)) < 0.1
 }
+
+// Once the last star has left the frame, the rest fit just as well one star along.
+test "a row of stars is known again after a dither of its own spacing, even a late one" {
+  row = List.filled_by(5, i => Vector(12.0 + 18.0 * F64(i), 30.0))
+  mount = Motors.new(Vector(0.1, 0.0), Vector(0.0, 0.1), 500) else panic("they were refused")
+  var fresh = Guider(canvas.camera, mount)
+  home = Vector(18.0, each(0.0, 9.0))
+  expect fresh.answer(starry(row).expose()).sighting?.agreeing == 5
+  expect fresh.dither(home) is none
+  expect fresh.answer(starry(row).expose()).steps.ra == 180
+  for shift in [each(home, vector.zero), home, home] {
+    given = fresh.answer(starry(row, shift).expose())
+    expect given.note == :guiding and given.steps == motors.still
+  }
+}
