@@ -6,6 +6,9 @@ These are our decisions until the owner says otherwise.
   the next ones order the rest as fast as they may.
 - **What does DITHER do during a halt?** It's accepted and moves home, but the halt stands. The move is
   ordered once CALIBRATE has measured the motors.
+- **Should a dither need more room for wide stars?** It needs just the 8 pixels. A bright star that's
+  4 to 6 pixels wide can already be cut off there, and an overlong step carries any star further. If
+  that leaves too few, the answer is `clouded` until the telescope is moved back, or gets a new SETUP.
 
 ## Rules that must always hold
 1. Every frame that I send gets exactly one answer, in the order I sent them.
@@ -62,6 +65,8 @@ These are our decisions until the owner says otherwise.
   more meanwhile, so it can overshoot if it's freed.
 - Stuck motors aren't looked for in the 80 frames after the stars rush off as guiding begins or resumes,
   since a fast drift looks the same until it's learned.
+- Nor is any motor halted while good ones and a steady drift since the lock would explain the last 15
+  clear frames. That lasts until the stars have been off home for 100 clear frames, or until CALIBRATE.
 - The drift's rate is learned again after a CALIBRATE.
 - CALIBRATE halts if a step is described as over 4.75 pixels long. That one step could be four times as
   long, and with a pixel of slack break the trials' bound of 20 pixels.

@@ -3,7 +3,7 @@
 A TCP server that turns a guide camera's frames into small telescope corrections. It chooses up to
 twelve isolated, unsaturated stars and holds them where it found them. It ignores hot pixels,
 discounts the air's shimmer, keeps still under cloud, and knows lost stars again by their spacing.
-It can measure the motors, and it halts if they disobey.
+It can dither between exposures and measure the motors, and it halts if they disobey.
 
 ## Running it
 
@@ -56,8 +56,8 @@ A line ends in LF or CR LF, and holds at most 256 bytes.
 | `limit` | The most steps that one answer may ask of each motor, from 1 to 1000000. |
 
 The reply is `READY bytes=N limit=N`, with the size of a frame, or `ERROR`, a code and a reason.
-Either way the old setup, its stars and any measurements are forgotten, and any halt or measuring
-ends. So send SETUP again after each slew.
+Either way the old setup, its stars, any dither and any measurements are forgotten, and any halt or
+measuring ends. So send SETUP again after each slew.
 
 **`FRAME id bytes`** is followed by that many bytes. They're the pixels, row by row, in 16 bits each
 with the low byte first. The id is any unsigned 64-bit number. The reply is
@@ -79,7 +79,19 @@ with the low byte first. The id is any unsigned 64-bit number. The reply is
 | `no-setup` | The connection has no accepted SETUP. | none |
 
 The first seven are followed by `stars=N shift=X,Y`: how many guide stars agree, and how many pixels
-they are from where they were chosen.
+they are from home. That's where they were chosen, until there's a dither.
+
+**`DITHER X,Y`** makes home X,Y pixels from where the stars were chosen, so dithers don't add up. The
+reply is `DITHERING`. The next correction comes with the whole move on top, to the nearest step. If
+that's over the limit, it's `limited`, and the next ones order the rest. A dither doesn't end a halt.
+These refusals are tried in order. Each has a reason, changes nothing, and leaves the connection open.
+
+| Reply | When |
+|-|-|
+| `ERROR bad-dither` | It isn't followed by just two numbers from -20 to 20, written as in `ra`. |
+| `ERROR no-stars` | No guide stars have been chosen. |
+| `ERROR busy` | The motors are being measured. |
+| `ERROR no-room` | Too few guide stars would be at least 8 pixels from the edge. `DITHER 0,0` always has room. |
 
 **`CALIBRATE`** starts measuring the motors afresh, and ends any halt. The reply is `CALIBRATING`. If no
 guide stars have been chosen, it's `ERROR no-stars` and a reason, and nothing changes.
@@ -123,9 +135,14 @@ that. On an ordinary night, starting from home, with the stars in view:
   they're two to four times too long, it can be several times as far.
 - A stuck motor is halted within 30 frames of the stars being 3 pixels off along its axis, and often
   before they get there.
+- **After a knock in the first six frames of guiding, that can take 70 frames more:** 100 clear frames
+  in all, if the stars stay off. Until then it may be a fast drift. A dither that early can do the same.
+  After such a knock, a reversed motor may be halted a frame or so later.
+- Later dithers seldom delay it: on about 2 nights in 100 with a large one every 10 frames and a tight
+  limit. But a reversed or overstrong motor makes the whole of a dither before it can be judged.
 - A motor that's far too strong is halted once it keeps swinging them over 4 pixels to both sides.
 - Steps that are up to 30% longer or shorter than described aren't halted, whether for shimmer, slack,
-  a cloud of any length or a single knock of any size.
+  a cloud of any length, a single knock of any size, or dithers.
 
 Those are less sure for steps of several pixels, above all if the axes are also close to 20 degrees
 apart. The weather can look like a faulty motor too:
@@ -133,7 +150,9 @@ apart. The weather can look like a faulty motor too:
 | With good motors | Expect |
 |-|-|
 | A drift that outruns the limit | `limited`, and then `halted` |
-| A steady drift within the limit | Guiding. From about a pixel a frame, it's halted on a few nights in a hundred as guiding begins, and more often if it sets in suddenly later. |
+| A steady drift within the limit, there from the lock on | Guiding |
+| The same, if it keeps the stars from home for 100 clear frames | It may be `halted`. That takes a drift within about 0.1 pixels a frame of the limit, or one of 4 or more with only some movements late. So can a fast one with dithers under about 20 frames apart. |
+| A drift of about a pixel a frame or more that sets in later | It may be `halted` |
 | A gust of two or more frames that takes the stars 10 pixels off | Probably `halted` |
 | A gust that holds them 1.5 pixels or more off for 28 frames | Probably `halted` |
 | A smaller or shorter gust | Guiding |
@@ -158,7 +177,7 @@ Reading the numbers from a request's line is only tested.
 - A line with any steps answers a frame in which at least three guide stars, and more than half of
   them, each have a different found star within 1.5 pixels of where one shared shift puts them.
 - There are three to twelve guide stars, at least 12 pixels apart, give or take rounding. Once
-  they're chosen, the guider never changes the places that they're held at.
+  they're chosen, no frame changes the places that they're held at.
 
 The search for that shift isn't proved. Its votes are counted again on every frame, and a shift that's
 short of them, or longer than any frame, is refused. The proofs take the code's word for which stars
@@ -166,8 +185,14 @@ a frame has, and for how distances are worked out. So it's only tested that a ho
 when it leaks up to a tenth of its light into each neighbor.
 
 **Once it has halted, no motor moves until CALIBRATE or SETUP.** It's proved that an answer of `halted`
-leaves the connection halted, that no frame of any size ends that, and that no frame gets steps
-meanwhile. When it halts, and that it goes on saying `halted`, is only tested.
+leaves the connection halted, that no dither and no frame of any size ends that, and that no frame gets
+steps meanwhile. When it halts, and that it goes on saying `halted`, is only tested.
+
+**The stars are held where the latest accepted DITHER put them.** It's proved that only SETUP or an
+accepted DITHER changes home, that a refused one changes nothing, and that `0,0` always has room. So is
+that every correction is worked out for that home, and that no other answer uses up a dither. That the
+steps really take the stars there, just once, and aren't mistaken for drift or a fault, is only tested.
+So are reading the line, its replies, and the 8 pixels of room.
 
 **Measuring is bounded.** It's proved that the guider answers `calibrating` at most 149 times for each
 CALIBRATE, and never moves both motors in one of those. So is that it only changes its motors along
