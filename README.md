@@ -159,6 +159,9 @@ apart. The weather can look like a faulty motor too:
 
 ## What's proved, and what's tested
 
+The proofs don't say that it guides well: a server that never moved the telescope would satisfy them all.
+Reading the words and numbers in a request's line is only tested.
+
 **Every frame gets exactly one answer.** It's proved that:
 - Nothing in the server can panic, and working out a frame's answer always ends.
 - Each request gets one reply before the next is read, and a frame takes exactly its own bytes.
@@ -166,21 +169,20 @@ apart. The weather can look like a faulty motor too:
 - A request is only given up if the connection ends, or its work is canceled, as by a shutdown.
 
 The proofs don't cover time or memory. A connection is ended if it takes over 256 MB, or computes for
-10 s at a stretch. Staying under those is tested, on the costliest frames that we know. So is that
-many of those frames at once are all answered by a process with 128 MB, since they take turns.
+10 s at a stretch. Tests show that the costliest frames that we know stay under both, and that a server
+with 128 MB answers many of them at once, by having them take turns.
 
-**Steps are whole, and within the limit.** That's proved of the line that's sent, for the limit of the
-latest setup. So is that only `guiding`, `recovered`, `limited` and `calibrating` come with any steps.
-Reading the numbers from a request's line is only tested.
+**Steps are whole, and within the limit.** It's proved that every answer keeps to the latest SETUP's
+limit, and that only `guiding`, `recovered`, `limited` and `calibrating` come with any steps.
 
 **Nothing moves when too few stars agree,** not even for a trial. It's proved that:
-- A line with any steps answers a frame in which at least three guide stars, and more than half of
-  them, each have a different found star within 1.5 pixels of where one shared shift puts them.
+- Steps are only ordered if at least three guide stars, and more than half of them, agree on one shift.
+  A guide star agrees if a star is found within 1.5 pixels of where that shift puts it. No star counts twice.
 - There are three to twelve guide stars, at least 12 pixels apart, give or take rounding. Once
-  they're chosen, no frame changes the places that they're held at.
+  they're chosen, no frame replaces them or moves their home.
 
-The search for that shift isn't proved. Its votes are counted again on every frame, and a shift that's
-short of them, or longer than any frame, is refused. The proofs take the code's word for which stars
+The search for that shift isn't proved. Its result is checked on every frame, and refused if too few
+stars agree or it's longer than any frame. The proofs take the code's word for which stars
 a frame has, and for how distances are worked out. So it's only tested that a hot pixel has no vote
 when it leaks up to a tenth of its light into each neighbor.
 
@@ -188,16 +190,22 @@ when it leaks up to a tenth of its light into each neighbor.
 leaves the connection halted, that no dither and no frame of any size ends that, and that no frame gets
 steps meanwhile. When it halts, and that it goes on saying `halted`, is only tested.
 
-**The stars are held where the latest accepted DITHER put them.** It's proved that only SETUP or an
-accepted DITHER changes home, that a refused one changes nothing, and that `0,0` always has room. So is
-that every correction is worked out for that home, and that no other answer uses up a dither. That the
-steps really take the stars there, just once, and aren't mistaken for drift or a fault, is only tested.
-So are reading the line, its replies, and the 8 pixels of room.
+**The stars are held where the latest accepted DITHER put them.** The proofs only cover remembering
+where home is:
+- Only SETUP or an accepted DITHER changes home, and a refused DITHER changes nothing.
+- `DITHER 0,0` is never refused for lack of room.
 
-**Measuring is bounded.** It's proved that the guider answers `calibrating` at most 149 times for each
-CALIBRATE, and never moves both motors in one of those. So is that it only changes its motors along
-with an answer of `calibrated`. How good the values are, how they're printed, the 20 pixels and
-stopping short of the edge are only tested.
+It's only tested that the steps aim at that home and keep the stars there, and that a dither is ordered
+in full, just once, and isn't mistaken for drift or a fault. DITHER's replies and the 8 pixels of room
+are only tested too. REVIEWS.md has cases where a dither goes wrong.
+
+**Measuring is bounded.** It's proved that:
+- Each CALIBRATE leads to at most 149 answers of `calibrating`, and none of them moves both motors.
+  Frames without the stars don't count, so it can wait for them all night.
+- Guiding only takes up new `ra` and `dec` values from measuring when it answers `calibrated`.
+
+How good those values are, how they're printed, the 20 pixels and stopping short of the edge are only
+tested.
 
 **A single bright pixel is never chosen.** It's proved that:
 - Nothing is chosen from an even sky of any level with one bright pixel on it.
@@ -212,8 +220,7 @@ clipped, 8-bit, banded and color) under six kinds of sky (among them vignetted, 
 nebula). NOTES.md says what can still pass for a star.
 
 **The rest is only tested,** on simulated frames and never yet on a real camera's:
-- that good stars are found, centered, chosen and followed. A guider that never moved would satisfy
-  all the proofs.
+- that good stars are found, centered, chosen and followed.
 - recognizing the pattern, and not mistaking other stars for it
 - that corrections go the right way, bring the stars home, and pass on less than half of the shimmer
 - which note is given, and the `stars` and `shift` after it
