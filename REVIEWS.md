@@ -79,3 +79,70 @@ README.md or NOTES.md allows each of these, but each could cost a night.
   dither of 15, 12 nights of 80 ended in `clouded`, and not `halted`.
 - **Should CALIBRATE let a drift carry the stars off?** One of 0.5,0, which was being followed well, left it
   `clouded` on 80 nights of 80, with neither `calibrated` nor `halted`.
+
+## 2027-01-08, at f2c9656
+
+The code hasn't changed, so the six bugs above are still open. This review looked mostly at the camera and
+the sky: star clusters, close pairs, hot pixels and clumps, bad rows and columns, color sensors, haze,
+moonlight, changing seeing, and a field that turns. It drove the built server for over 10,000 short nights.
+
+These were fine:
+- 3,000 nights with turned, slanted and unequal axes, and steps from 0.003 to 1 pixel. Good motors weren't
+  halted, stuck and reversed ones were caught in time, and swapped or turned ones kept the stars within
+  25 pixels. Every CALIBRATE was within a tenth.
+- Four nights of 100,000 frames, with slack, and steps 30% off.
+- Hot pixels on up to 3% of the sensor, and one or two of them anywhere on a guide star.
+- Frames of 2048 by 2048 with the dawn, the moon, a globular cluster or 60,000 stars (0.8 s at worst).
+- Lines of 255 to 257 bytes, the edges of SETUP's motor values, and a frame that stalls.
+
+The cases begin as in the review above. An *ordinary night* adds noise of 10, shimmer of 0.3, and a drift
+of 0.04,0.03.
+
+### Bugs, worst first
+
+7. **In a star cluster, other stars are taken for the guide stars, and it stays on them.**
+   - Input: `size=512x512` and `limit=50`. Frame 0 is hazy, and has just the stars at 240,240 and 270,250
+     and 250,280. From frame 1 there are 60 more, with peaks of 1,000. With Python's `r = random.Random(55)`,
+     each one's X and then Y is `256 + r.uniform(-150, 150) / 2`, and any within 12 pixels of the first three
+     is drawn again. A cloud hides the star at 240,240 in frames 4 to 23.
+   - Right: `lost` or `clouded` with no steps, and then `recovered`, by rules 3 and 5 of NOTES.md. It allows
+     a chance match once in a thousand frames, and says that the worst measured is three times that.
+   - Got: `NUDGE 4 -33 50 limited stars=3 shift=35.83,-54.26`. It moved the telescope 65 pixels. With all
+     three guide stars back in plain view, the next 200 answers were `guiding`, and it stayed there.
+   - Frame 4 had a false match for 22 of the seeds 0 to 999, and 13 of those stayed wrong like this. With
+     the 60 stars spread over the whole frame, there was one. It also happened on 9 of 200 ordinary nights
+     on which it locked through haze onto a cluster of 150, and then a cloud's edge crossed it.
+8. **Where warm rows and columns cross, it finds guide stars under a full cloud, and moves by them.**
+   - Input: an ordinary night with `limit=50`. Columns 20 and 105 and rows 20 and 108 each read 100 too high,
+     so their four crossings read 200 too high. The first 30 frames have no stars, and the next 300 have the six.
+   - Right: `too-few-stars` until the cloud clears, and then a lock on real stars. A crossing is a single
+     brightest pixel, and isn't among the things that NOTES.md says can pass for a star.
+   - Got: `locked` under the cloud on 20 of 20 nights. Seven of them then said `guiding` or `recovered` in
+     all 300 clear frames, and left the telescope 32 to 94 pixels off. The drift alone would be 17.
+   - Lines that are 70 or 80 too high do it as often, and those of 50 or 150 don't. A hot clump of 2 by 3,
+     which is smaller than NOTES.md allows, was also chosen from 6 of 100 frames with that noise.
+9. **A dither beside a small hot clump, or onto a dead column, stops the guiding.**
+   - Input: stars at 40,40 and 60,90 and 100,60. The four pixels from 72,90 to 73,91 read 65535.
+     `DITHER 8,0` leaves the second star in plain view, 4.5 pixels from them.
+   - Right: `guiding`, since hot pixels are to be ignored, and the stars held where DITHER put them. NOTES.md
+     only takes the vote from a sharp, faint star that's on a hot pixel. This one is bright.
+   - Got: `DITHERING`, the move, and then `lost` for all of the next 299 frames. `DITHER 0,0` doesn't help.
+     On ten ordinary nights, 283 to 292 of 300 frames had no match, and without the clump none.
+   - With no clump, but column 64 reading 0, `DITHER 4,0` does the same. On ordinary nights that cost 200 to
+     242 frames of 300. A dead row does it too.
+
+### Known gaps, for the owner to decide
+
+README.md or NOTES.md allows each of these, or doesn't speak of it, but each could cost a night.
+
+- **Should it guide on bad pixels without a warning?** Take three clumps of 3 by 3 that read 5,000 too high,
+  and a first frame that's clouded. It locks onto them, and says `guiding stars=3 shift=0.00,0.00` while the
+  six real stars drift 15 pixels in 300 frames.
+- **Should faint guide stars be able to silence bright ones?** With five bright stars and seven with peaks
+  of 150, it chooses all twelve. Haze that leaves a fifth of the light gave `clouded` for 200 frames of 200.
+  Without the seven, it guides through all of them.
+- **Should a color camera need such bright stars?** With red pixels reading 0.6 of the green ones, and blue
+  0.4, stars with peaks of 5,000 over noise of 10 were never chosen. Without the filter, 100 is enough.
+  Stars of 10,000 that are 2 pixels wide are chosen, but most clear frames are then `clouded` or `lost`.
+- **Should a field that turns a little be `lost`?** Six stars spread over 2048 by 2048 were `lost` once the
+  field had turned 0.14 degrees, as it can if the mount's pole is a little off. At 512 by 512 it took 0.56.
