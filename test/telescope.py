@@ -13,14 +13,18 @@ SKY = array.array("H", (round(rng.gauss(1000, 10)) for _ in range(2 * SIDE * SID
 QUIET_SKY = array.array("H", [1000] * len(SKY))
 
 
+def paint(pixels, side, place, peak=20000):
+    """Adds a star that's 3 pixels wide."""
+    for y in range(max(int(place.imag) - 7, 0), min(int(place.imag) + 8, side)):
+        for x in range(max(int(place.real) - 7, 0), min(int(place.real) + 8, side)):
+            pixels[y * side + x] += int(peak * 0.5 ** (abs(complex(x, y) - place) / 1.5) ** 2)
+
+
 def expose(places, sky=SKY):
-    """Paints stars that are 3 pixels wide."""
     start = rng.randrange(SIDE * SIDE)
     pixels = sky[start : start + SIDE * SIDE]
     for place in places:
-        for y in range(max(int(place.imag) - 7, 0), min(int(place.imag) + 8, SIDE)):
-            for x in range(max(int(place.real) - 7, 0), min(int(place.real) + 8, SIDE)):
-                pixels[y * SIDE + x] += int(20000 * 0.5 ** (abs(complex(x, y) - place) / 1.5) ** 2)
+        paint(pixels, SIDE, place)
     return pixels.tobytes()
 
 
