@@ -75,6 +75,61 @@ test "unrelated stars match three guide stars at most once in a thousand frames"
   expect matches <= 5
 }
 
+// The ways in which stars crowd into a part of the frame.
+type Bunching =
+  | patch         // evenly, as in a hole in the cloud
+  | cluster       // thickest in the middle
+  | strip         // in a gap between two clouds
+  | two_clusters  // which are far apart
+  | among_others  // a third of them are anywhere
+
+const wide_side = 512
+
+fn bunched(bunching: Bunching, count: Size, width: F64, edit rng: random.Rng) -> List<Vector> {
+  List.filled_by(count, _ => {
+    even = Vector(rng.float() - 0.5, rng.float() - 0.5)
+    peaked = Vector(rng.normal(), rng.normal()).times(width / 4.0)
+    match bunching {
+      :patch => even.times(width)
+      :cluster => peaked
+      :strip => Vector(3.0 * width * even.x, width / 3.0 * even.y)
+      :two_clusters => peaked.plus(Vector(if rng.chance(0.5) { 170.0 } else { 0.0 }, 0.0))
+      :among_others => even.times(if rng.chance(0.33) { F64(wide_side) } else { width })
+    }
+  })
+}
+
+// The worst is the three in a thousand that NOTES.md gives.
+test "the odds hold however those stars are bunched" {
+  bunching = each(Bunching.all)
+  (count, width) = each((10, 40.0), (25, 80.0), (60, 50.0), (60, 150.0))
+  (guide_stars, others) = each((3, 0), (3, 24), (5, 0))
+  homes = shifted(field[..guide_stars], Vector(-48.0, -20.0)).map(home => home.times(0.6))
+  var rng = random.new(1), matches = 0
+  for _ in 0..1000 {
+    known = Pattern(homes, bunched(bunching, others, width, edit rng))
+    seen = bunched(bunching, count, width, edit rng)
+    if known.recognize(seen, wide_side * wide_side, vector.zero) is not none { matches += 1 }
+  }
+
+  expect matches <= 3
+}
+
+test "guide stars that outshine their cluster are known in it, at home or after a knock" {
+  (bunching, shift) = (each(Bunching.all), Vector(each(0.0, 20.0), 0.0))
+  var rng = random.new(1)
+  for _ in 0..100 {
+    seen = shifted(field[..3], shift) + bunched(bunching, 60, 150.0, edit rng)
+    sighting = Pattern { homes: field[..3] }.recognize(seen, wide_side * wide_side, vector.zero)
+
+    // Away from home, a chance match that fits as well still makes it unsure.
+    has_rival = best_shift(field[..3], seen, vector.zero, F64.infinity()) is none
+    if shift == vector.zero or not has_rival {
+      expect sighting is some(found) and found.shift.distance_to(shift) < 0.1
+    }
+  }
+}
+
 test "one star can't vote for several guide stars" {
   gap = each(0.0, 0.5)
   huddle = [Vector(40.0, 30.0), Vector(40.0 + gap, 30.0), Vector(40.0, 30.0 + gap)]
