@@ -51,8 +51,9 @@ These are our decisions until the owner says otherwise.
 - A match within 5 pixels of where the stars are expected is preferred, unless more of them fit one
   star along, as in a row. A match elsewhere is refused if another shift fits as well.
 - Any match is refused if unrelated stars would give one more than about once in a thousand frames.
-  (The worst that we've measured is three times.) It counts in a match's favor that its stars are
-  the brightest, or that the first frame's other stars fit too.
+  (The worst that we've measured is three times.) That goes by how thick the stars are around
+  it, so it holds in a cluster too. It counts in a match's favor that its stars are the brightest, or
+  that the first frame's other stars fit too.
 - A large error is corrected by about half in each answer, and a small one by about a quarter.
 - When the limit applies, both motors are cut back alike, so the correction keeps its direction.
 - The drift's rate is learned for each frame and not each second, so frames should be evenly spaced.

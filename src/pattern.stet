@@ -22,6 +22,11 @@ const max_coincidence = 0.001
 // A second look at a doubtful match gives strangers many more ways to pass, so it's stricter.
 const max_second_chance = 0.00005
 
+// Stars are counted in circles of at least this radius. Evenly scattered ones bunch a little too,
+// so this many standard deviations of their count are put down to chance.
+const smallest_cluster = 8.0
+const cluster_sigmas = 3.0
+
 // A search of the whole frame uses only this many of the brightest stars, which bounds its work.
 const max_searched = 1000
 
@@ -112,12 +117,20 @@ fn Pattern.may_be_coincidence(
   require 0 <= found.agreeing <= @homes.size
 
   Sighting { shift, agreeing } = found
-  if coincidences(agreeing, @homes.size, seen.size, area, reach) <= max_coincidence { return false }
+  density = density_at_match(@homes, seen, area, shift)
+  if coincidences(agreeing, @homes.size, seen.size, density, reach) <= max_coincidence {
+    return false
+  }
 
   // It's still unlikely if it's among the brightest few stars, or if the landmarks fit too.
-  faintest =
-    seen.find_last_where(star => @homes.any(home => agrees(home, star, shift))) else return true
-  coincidences(agreeing, @homes.size, faintest + 1, area, reach)
+  ranks = @homes.filter_map(home => seen.find_where(star => agrees(home, star, shift)))
+  faintest = ranks.max() else return true
+  brightest = seen[..faintest + 1]
+
+  // So few may not show that they're bunched, so the unmatched ones count as spread like the rest.
+  unmatched_share = F64(brightest.size - agreeing) / F64(seen.size)
+  bright_density = max(density_at_match(@homes, brightest, area, shift), unmatched_share * density)
+  coincidences(agreeing, @homes.size, brightest.size, bright_density, reach)
       * @chance_of_landmarks(seen, area, shift)
     > max_second_chance
 }
@@ -130,7 +143,8 @@ fn count_in_place(places: [Vector], seen: [Vector], shift: Vector) -> Size {
 // At most how likely unrelated stars would be to have so many landmarks in place.
 fn Pattern.chance_of_landmarks(self, seen: [Vector], area: Int, shift: Vector) -> F64 {
   in_place = count_in_place(@landmarks, seen, shift)
-  min(subsets(in_place, @landmarks.size) * chance_of_agreeing(seen.size, area).powi(in_place), 1.0)
+  density = density_at_match(@landmarks, seen, area, shift)
+  min(subsets(in_place, @landmarks.size) * chance_of_agreeing(density).powi(in_place), 1.0)
 }
 
 // A star that could be either of two guide stars votes for neither.
@@ -202,17 +216,41 @@ fn shared_shift(shifts: [Vector]) -> Vector {
   Vector(middle_mean(shifts.map(shift => shift.x)), middle_mean(shifts.map(shift => shift.y)))
 }
 
-// About how many matches this good there would be within `reach`, among stars scattered at random.
-fn coincidences(agreeing: Size, guide_stars: Size, seen: Int, area: Int, reach: F64) -> F64 {
-  stars_in_reach = F64(seen) * min(pi * reach * reach / F64(area), 1.0)
-  subsets(agreeing, guide_stars) * stars_in_reach
-    * chance_of_agreeing(seen, area).powi(agreeing - 1)
+// About how many matches this good there would be within `reach`, among unrelated stars.
+fn coincidences(agreeing: Size, guide_stars: Size, seen: Int, density: F64, reach: F64) -> F64 {
+  stars_in_reach = min(density * circle_area(reach), F64(seen))
+  subsets(agreeing, guide_stars) * stars_in_reach * chance_of_agreeing(density).powi(agreeing - 1)
 }
 
 // How likely it is that one of the stars happens to be at a given place.
-fn chance_of_agreeing(seen: Int, area: Int) -> F64 {
-  F64(seen) * pi * tolerance * tolerance / F64(area)
+fn chance_of_agreeing(density: F64) -> F64 { density * circle_area(tolerance) }
+
+// How many stars there are to a pixel, around those of the places that have a star. It's the
+// geometric mean, since their chances multiply, and is never less than the whole frame's.
+fn density_at_match(places: [Vector], seen: [Vector], area: Int, shift: Vector) -> F64 {
+  overall = F64(seen.size) / F64(area)
+  matched = places.filter(place => seen.any(star => agrees(place, star, shift)))
+  if matched.is_empty() { return overall }
+
+  // The matching stars are there whether or not it's chance, so only the others show a crowd.
+  others = seen.filter(star => not matched.any(place => agrees(place, star, shift)))
+  logs = matched.sum(place => density_around(place.plus(shift), others, overall).ln())
+  (logs / F64(matched.size)).exp()
 }
+
+// A cluster may be of any size, so this goes by the most crowded circle around the star.
+fn density_around(star: Vector, others: [Vector], overall: F64) -> F64 {
+  var densest = overall, inside = 1.0
+  for distance in others.map(other => other.distance_to(star)).sorted_by(away => away) {
+    inside += 1.0
+    area = circle_area(max(distance, smallest_cluster))
+    densest = max(densest, (inside - cluster_sigmas * (overall * area).sqrt()) / area)
+  }
+
+  densest
+}
+
+fn circle_area(radius: F64) -> F64 { pi * radius * radius }
 
 // How many ways there are to pick `size` things from `total`.
 fn subsets(size: Size, total: Size) -> F64 {

@@ -106,13 +106,13 @@ test "the odds hold however those stars are bunched" {
   (guide_stars, others) = each((3, 0), (3, 24), (5, 0))
   homes = shifted(field[..guide_stars], Vector(-48.0, -20.0)).map(home => home.times(0.6))
   var rng = random.new(1), matches = 0
-  for _ in 0..1000 {
+  for _ in 0..3000 {
     known = Pattern(homes, bunched(bunching, others, width, edit rng))
     seen = bunched(bunching, count, width, edit rng)
     if known.recognize(seen, wide_side * wide_side, vector.zero) is not none { matches += 1 }
   }
 
-  expect matches <= 3
+  expect matches <= 9
 }
 
 test "guide stars that outshine their cluster are known in it, at home or after a knock" {
