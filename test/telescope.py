@@ -51,7 +51,10 @@ class Telescope(Controller):
         self.stars, self.drift = stars, drift
         self.owed = [(0, 0)] if is_worn else []
         self.error = self.driven = 0j
-        assert self.ask(expose(stars, self.sky)) == (0, 0, "locked")
+        self.lock()
+
+    def lock(self):
+        assert self.ask(expose(self.stars, self.sky)) == (0, 0, "locked")
 
     def look(self, frame=None):
         """Sends the stars, or else the given frame, and obeys the answer. Returns its note."""
