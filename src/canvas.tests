@@ -57,6 +57,17 @@ pub fn Canvas.add_hot_pixels(edit self, seed: Int) {
   }
 }
 
+// Each of its pixels reads too high by `warmth`, give or take the share `unevenness` of that.
+pub data WarmLine { is_row: Bool, at: Int, warmth: F64, unevenness: F64 = 0.0 }
+
+pub fn Canvas.add_line(edit self, line: WarmLine) {
+  var rng = random.new(line.at)
+  for i in 0..max(camera.width, camera.height) {
+    (x, y) = if line.is_row { (i, line.at) } else { (line.at, i) }
+    @add_pixel(x, y, line.warmth * (1.0 + line.unevenness * (2.0 * rng.float() - 1.0)))
+  }
+}
+
 // Light that grows by `slope` with each pixel, as it does toward the moon.
 pub fn Canvas.add_glow(edit self, slope: Vector) {
   for y in 0..camera.height {

@@ -1,5 +1,5 @@
 import random
-import ./canvas { Backdrop, Sensor, field, starry }
+import ./canvas { Backdrop, Sensor, WarmLine, field, starry }
 
 // A telescope that obeys its guider. Its camera is at an angle to its motors, and has hot pixels.
 type Telescope { guider: Guider, error: Vector = vector.zero, frames: Int = 0 }
@@ -191,6 +191,47 @@ test "no hot pixel may vote, whatever its heat, its leak, its sensor and its sky
       expect backdrop == :nebula and field.all(place => place.distance_to(center) > 1.5)
     }
   }
+}
+
+// They're anywhere, up to three wide, and anything from barely warm to full.
+fn draw_lines(edit rng: random.Rng) -> List<WarmLine> {
+  var lines = List<WarmLine>()
+  usual = 15.0 * 5000.0.pow(rng.float().powi(2))
+  unevenness = if rng.chance(0.5) { 0.0 } else { 0.3 }
+  for i in 0..rng.between(2, 10) {
+    is_row = i % 2 == 0
+    first = rng.below(if is_row { canvas.camera.height } else { canvas.camera.width })
+    for at in first..first + max(rng.below(4), 1) {
+      lines.push(WarmLine { is_row, at, warmth: usual * 3.0.pow(rng.float()), unevenness })
+    }
+  }
+
+  lines
+}
+
+test "no warm rows and columns are chosen or may vote, whatever their sensor and their sky" {
+  (sensor, backdrop) = (each(Sensor.all), each(Backdrop.all))
+  var rng = random.new(Int(sensor) * Backdrop.all.size + Int(backdrop))
+  for seed in 0..30 {
+    var starless = starry([])
+    starless.add_backdrop(backdrop, 40.0)
+    for line in draw_lines(edit rng) { starless.add_line(line) }
+    image = starless.expose_on(sensor, seed)
+    expect choosing.choose(image, 60000).map(star => star.center) == []
+    expect centers_in(image, 60000) == []
+  }
+}
+
+test "a star that's on a warm line, or on a crossing, is still chosen and still votes" {
+  (warmth, is_crossing) = (each(50.0, 150.0, 600.0), each(false, true))
+  var scene = starry(field)
+  for place in field {
+    (x, y) = (place.x.round().to_int_clamped(), place.y.round().to_int_clamped())
+    scene.add_line(WarmLine { is_row: false, at: x, warmth })
+    if is_crossing { scene.add_line(WarmLine { is_row: true, at: y, warmth }) }
+  }
+
+  expect_every_star(scene.expose(), vector.zero)
 }
 
 test "guide stars keep their votes when the air steadies and they sharpen" {
