@@ -215,9 +215,10 @@ tested.
 - A guide star is chosen with no saturated pixel, and with no other found star that has a tenth of
   its light within 12 pixels. Which pixels are its own, and telling two stars apart, is only tested.
 
-That noise, glow and hot pixels aren't chosen is only tested, on eleven kinds of sensor (among them
-clipped, 8-bit, banded and color) under six kinds of sky (among them vignetted, a cloud's edge and a
-nebula). NOTES.md says what can still pass for a star.
+That noise, glow, hot pixels and warm rows and columns aren't chosen is only tested, and so is that
+those lines have no vote. The tests have eleven kinds of sensor (among them clipped, 8-bit, banded and
+color) under six kinds of sky (among them vignetted, a cloud's edge and a nebula).
+NOTES.md says what can still pass for a star.
 
 **The rest is only tested,** on simulated frames and never yet on a real camera's:
 - that good stars are found, centered, chosen and followed.

@@ -1,7 +1,7 @@
 // Judges a star by the raw pixels around it. Under cloud, vignetting or banding, the measured sky
 // can be a little low, and then a hot pixel's ordinary neighbors count as bright. So nothing here
 // uses that measurement.
-import ./frame { Frame }
+import ./frame { Frame, Pixel, block }
 import ./vector { Vector }
 
 // A star's core is the 3 by 3 block at its center. Its ring is the square that's this far out.
@@ -24,6 +24,14 @@ const leak_sharpness = 6
 
 // A star under a hot pixel has to light this much of the 5 by 5 block: the core, and half the rest.
 const min_wide_pixels = 17
+
+// A row's or a column's warmth is read from this many of its pixels. They're every other one from
+// the ring outward, so that few of them are on any other star.
+const line_samples = 28
+
+// Noise and glow make any line seem a little warm. That's ignored in a pixel this many times as
+// bright.
+const slight_warmth = 3
 
 // At least four of the core's pixels are each brighter than seven eighths of the ring.
 pub spec fn is_several_pixels(image: Frame, center: Vector) -> Bool {
@@ -99,6 +107,65 @@ fn is_above_ring(image: Frame, center: Vector, contrast: u8, peak: u16) -> Bool 
   }
 
   core.count(value => value > bar) >= min_pixels
+    and is_above_lines(image, nearest_pixel(image, center), ring[ring.size / 2], bar)
+}
+
+// Warm rows and columns add up where they cross, which looks like a star from the ring. So a pixel
+// also has to clear the bar without what its row and its column may have added.
+fn is_above_lines(image: Frame, center: Pixel, sky_level: u16, bar: Int) -> Bool {
+  require image.has(center.x, center.y)
+
+  rows = List.filled_by(3, i => warmth(image, center, :row, i - 1))
+  columns = List.filled_by(3, i => warmth(image, center, :column, i - 1))
+  var clear = 0
+  for (dx, dy) in block {
+    value = Line.row.value_at(image, center, dx, dy) else continue
+    added = Int(rows[dy + 1]) + columns[dx + 1]
+    is_slight = slight_warmth * added < value - sky_level
+    if (if is_slight { value } else { value - added }) > bar { clear += 1 }
+  }
+
+  clear >= min_pixels
+}
+
+type Line = row | column
+
+// The most that a line may add to a pixel, judging by how much higher it reads than those that the
+// ring is on. It's `across` lines from the center's own.
+fn warmth(image: Frame, center: Pixel, line: Line, across: Int) -> u32 {
+  var gaps = List<Int>()
+  for distance in reach..reach + 2 * line_samples by 2 {
+    if gaps.size >= line_samples { break }
+    for along in [-distance, distance] {
+      own = line.value_at(image, center, along, across) else continue
+      before = line.value_at(image, center, along, -reach)
+      after = line.value_at(image, center, along, reach)
+      beside = (before else after) else continue
+      gaps.push(own - (beside + (after else beside)) / 2)
+    }
+  }
+
+  if gaps.is_empty() { return 0 }
+  gaps.sort()
+  (low, usual) = (gaps[(gaps.size - 1) / 4], gaps[(gaps.size - 1) / 2])
+
+  // A line may be much less even than the sky, so one that's warm nearly all along gets a margin.
+  margin = if low > 0 { min(usual / 2 + 4 * (usual - low), 4 * low) } else { 0 }
+  u32(max(usual + margin, 0))
+}
+
+// Returns none beyond the frame's edge.
+fn Line.value_at(self, image: Frame, center: Pixel, along: Int, across: Int) -> Int? {
+  (dx, dy) = if self is :row { (along, across) } else { (across, along) }
+  (x, y) = (center.x + dx, center.y + dy)
+  if image.has(x, y) { image.at(x, y) } else { none }
+}
+
+fn nearest_pixel(image: Frame, place: Vector) -> Pixel {
+  Pixel {
+    x: place.x.round().to_int_clamped(0, image.width - 1),
+    y: place.y.round().to_int_clamped(0, image.height - 1),
+  }
 }
 
 fn core_at(image: Frame, center: Vector) -> List<u16> { values_between(image, center, 0, 1) }
@@ -113,8 +180,7 @@ fn values_between(image: Frame, center: Vector, inner: u8, outer: u8) -> List<u1
     if hot.is_all_of(image) { has_spikes(result, hot.sky_level, 1) }
   }
 
-  x = center.x.round().to_int_clamped(0, image.width - 1)
-  y = center.y.round().to_int_clamped(0, image.height - 1)
+  Pixel { x, y } = nearest_pixel(image, center)
   var values = List<u16>()
   for dy in -Int(outer)..Int(outer) + 1 {
     for dx in -Int(outer)..Int(outer) + 1 {

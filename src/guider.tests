@@ -218,7 +218,12 @@ test "no warm rows and columns are chosen or may vote, whatever their sensor and
     for line in draw_lines(edit rng) { starless.add_line(line) }
     image = starless.expose_on(sensor, seed)
     expect choosing.choose(image, 60000).map(star => star.center) == []
-    expect centers_in(image, 60000) == []
+
+    // With no noise, a glow's own top can pass for a soft star, as NOTES.md says.
+    has_top = sensor == :silent and backdrop is :nebula | :vignetted
+    for center in centers_in(image, 60000) {
+      expect has_top and center.distance_to(Vector(48.0, 32.0)) < 8.0
+    }
   }
 }
 
@@ -232,6 +237,16 @@ test "a star that's on a warm line, or on a crossing, is still chosen and still 
   }
 
   expect_every_star(scene.expose(), vector.zero)
+}
+
+test "a row of stars isn't taken for a warm line, even by its faintest" {
+  (spacing, faint) = (each(12.0, 14.0, 16.0), each(0, 2))
+  var scene = starry([])
+  for i in 0..5 {
+    scene.add_star(Vector(7.0 + spacing * F64(i), 30.0), if i == faint { 1000.0 } else { 5000.0 })
+  }
+
+  expect centers_in(scene.expose(), 60000).size == 5
 }
 
 test "guide stars keep their votes when the air steadies and they sharpen" {
