@@ -267,3 +267,49 @@ test "a drift of 2 pixels a frame is followed on each of 200 nights" {
 
   expect night.guide(60)
 }
+
+// The night of the tickets' cases. An ordinary one has shimmer and a slow drift.
+fn plain_night(seed: Int, is_ordinary: Bool, slack: F64 = 0.0) -> Night {
+  var night = Night(seed)
+  night.set_motors(Vector(0.1, 0.0), Vector(0.0, 0.1), 50)
+  (shimmer, rate) = if is_ordinary { (0.3, Vector(0.04, 0.03)) } else { (0.0, vector.zero) }
+  night.rig = Rig { ..night.rig, shimmer, rate, lateness: 0.0 }
+  for edit axis in night.rig.axes {
+    axis.slack = slack
+    axis.turned = draw(edit night.rig.rng, 0.0, slack)
+  }
+
+  night
+}
+
+test "a steady drift isn't halted when every second or fourth frame is clouded" {
+  (speed, period) = each((0.5, 2), (0.3, 2), (2.0, 4))
+  var night = plain_night(0, false)
+  night.rig.rate = Vector(speed, 0.0)
+  while night.time < 1000.0 {
+    expect night.guide(period - 1)
+    night.cloud_over(1)
+  }
+}
+
+test "a stuck motor is still halted when every second frame is clouded" {
+  var night = plain_night(each(0..200), true)
+  night.rig.axes[1].strength = 0.0
+  while night.time <= 160.0 and night.guide() { night.cloud_over(1) }
+  expect night.time <= 160.0
+}
+
+test "a knock that shows over two frames isn't halted" {
+  seed = each(0..20)
+  var night = plain_night(seed, true, slack: 1.0)
+  night.rig.lateness = F64(seed % 2)
+  half = Vector(each(6.0, 10.0), 0.0)
+  expect night.guide(40)
+  for _ in 0..2 {
+    night.rig.drifted = night.rig.drifted.plus(half)
+    expect night.guide()
+  }
+
+  expect night.guide(40)
+  expect night.rig.error().length() <= 1.5
+}
