@@ -313,3 +313,105 @@ test "a knock that shows over two frames isn't halted" {
   expect night.guide(40)
   expect night.rig.error().length() <= 1.5
 }
+
+// Of each `clear + hidden` frames, `hidden` are clouded. They come in turn, or else at random.
+data BrokenCloud { clear: Int, hidden: Int, is_regular: Bool }
+
+fn any_broken_cloud() -> BrokenCloud {
+  (clear, hidden) = each((1, 1), (1, 2), (1, 5), (3, 1), (2, 3), (4, 4), (10, 5))
+  BrokenCloud { clear, hidden, is_regular: each(true, false) }
+}
+
+// Guides for some clear frames. Returns false as soon as it halts.
+fn Night.guide_under(edit self, sky: BrokenCloud, frames: Int) -> Bool {
+  for frame in 1..=frames {
+    if not @guide() { return false }
+    if not sky.is_regular {
+      while @rig.rng.below(sky.clear + sky.hidden) < sky.hidden { @cloud_over(1) }
+    } else if frame % sky.clear == 0 {
+      @cloud_over(sky.hidden)
+    }
+  }
+
+  true
+}
+
+// It takes up to three fifths of what the motors can do in the clear frames.
+fn night_drifting_under(sky: BrokenCloud, seed: Int) -> Night {
+  var night = fast_night(seed)
+  night.rig.rate = night.rig.rate.times(0.75 * F64(sky.clear) / F64(sky.clear + sky.hidden))
+  night
+}
+
+// Any share of the knock shows in the next frame, and the rest in the one after.
+fn Night.knock_in_mid_exposure(edit self, distance: F64) -> Bool {
+  knock = rig.heading(6.3 * @rig.rng.float()).times(distance)
+  share = @rig.rng.float()
+  @rig.drifted = @rig.drifted.plus(knock.times(share))
+  if not @guide() { return false }
+  @rig.drifted = @rig.drifted.plus(knock.times(1.0 - share))
+  @guide()
+}
+
+type Event = nothing | knock | dither | measuring
+
+test "good motors aren't halted for a drift under any broken cloud, whatever else happens" {
+  sky = any_broken_cloud()
+  var night = night_drifting_under(sky, each(0..12))
+  expect night.guide(each(0, 100))
+  expect night.guide_under(sky, 120)
+  match each(Event.all) {
+    :nothing => {}
+    :knock => expect night.knock_in_mid_exposure(20.0)
+    :dither => night.dither(10.0)
+    :measuring => night.watchdog = Watchdog.new()
+  }
+
+  expect night.guide_under(sky, 120)
+  expect night.guide(40)
+}
+
+test "nor for one that sets in under that cloud, with gear error" {
+  sky = any_broken_cloud()
+  var night = night_drifting_under(sky, each(0..40))
+  rate = replace(edit night.rig.rate, vector.zero).shortened_to(0.5)
+  wobble = each(0.0, 0.2)
+  expect night.guide_under(sky, 60)
+  for _ in 0..150 / sky.clear {
+    night.rig.rate = rate.plus(Vector(wobble * (night.time / 25.0).sin(), 0.0))
+    expect night.guide_under(sky, sky.clear)
+  }
+}
+
+test "broken cloud doesn't hide a motor that's stuck or reversed" {
+  (clear, hidden) = each((1, 1), (1, 4), (3, 1), (2, 3), (10, 5))
+  sky = BrokenCloud { clear, hidden, is_regular: true }
+  var night = plain_night(each(0..40), true, slack: 1.0)
+  expect night.guide_under(sky, each(0, 150))
+  (strength, farthest) = each((0.0, 10.0), (-1.0, 25.0))
+  night.rig.axes[1].strength = strength
+  expect not night.guide_under(sky, 200)
+  expect night.rig.error().length() < farthest
+}
+
+test "good motors aren't halted for a knock of any size, however two frames share it" {
+  var night = Night(each(0..1000)), rng = random.new(night.rig.rng.next())
+  for edit axis in night.rig.axes { axis.strength = draw(edit rng, 0.7, 1.3) }
+  expect night.guide(rng.below(60))
+  if rng.chance(0.3) { night.cloud_over(1000.0.pow(rng.float()).to_int_clamped()) }
+  if rng.chance(0.3) { night.dither(20.0) }
+  expect night.guide(rng.below(20))
+  expect night.knock_in_mid_exposure(1000.0.pow(rng.float()))
+  expect night.guide(80)
+}
+
+test "the swings of a motor that's far too strong don't pass for knocks" {
+  var night = plain_night(each(0..100), true)
+  night.set_motors(Vector(0.1, 0.0), Vector(0.0, 0.1), 500)
+  night.rig.lateness = 1.0
+  night.rig.axes[1].strength = each(3.0, 4.0)
+  night.rig.drifted = Vector(3.0, 3.0)
+  while night.guide() {
+    expect night.time < 200.0 and night.rig.error().length() < 100.0
+  }
+}
