@@ -22,6 +22,7 @@ These are our decisions until the owner says otherwise.
 7. Once it has halted, no motor moves until I send CALIBRATE or SETUP.
 8. Trial steps are like any others: whole, within the limit, and never ordered when too few stars agree.
 9. A dither is ordered once, and is never mistaken for drift or for a faulty motor.
+10. Good motors aren't halted for a single knock while guiding, even if it shows over two frames.
 
 ## Other rules that a user would notice
 - Too few stars means fewer than three, or no more than half of the guide stars. So a field with only

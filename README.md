@@ -125,7 +125,7 @@ brings the same stars home.
   refuse the results. So it does for a step that's described as over 4.75 pixels, and on about one
   night in 500 when long clouds keep interrupting.
 - A knock while it's measuring is usually seen through, but may send the trials further. One in 25 ends
-  in `halted`, and one in 400 leaves a value off by more than a tenth.
+  in `halted`, and one in 400 leaves a value off by more than a tenth (one in 100, in mid-exposure).
 
 **While guiding, it halts** if a motor plainly isn't doing as it's asked. Only CALIBRATE or SETUP ends
 that. On an ordinary night, starting from home, with the stars in view:
@@ -142,7 +142,8 @@ that. On an ordinary night, starting from home, with the stars in view:
   limit. But a reversed or overstrong motor makes the whole of a dither before it can be judged.
 - A motor that's far too strong is halted once it keeps swinging them over 4 pixels to both sides.
 - Steps that are up to 30% longer or shorter than described aren't halted, whether for shimmer, slack,
-  a cloud of any length, a single knock of any size, or dithers.
+  a cloud of any length, a single knock of any size, or dithers. A knock in mid-exposure shows over two
+  frames, and counts as one. So after any knock, a reversed motor may take a frame more to be halted.
 
 Those are less sure for steps of several pixels, above all if the axes are also close to 20 degrees
 apart. The weather can look like a faulty motor too:
@@ -153,7 +154,7 @@ apart. The weather can look like a faulty motor too:
 | A steady drift within the limit, there from the lock on | Guiding |
 | The same, if it keeps the stars from home for 100 clear frames | It may be `halted`. That takes a drift within about 0.1 pixels a frame of the limit, or one of 4 or more with only some movements late. So can a fast one with dithers under about 20 frames apart. |
 | A drift of about a pixel a frame or more that sets in later | It may be `halted` |
-| A gust of two or more frames that takes the stars 10 pixels off | Probably `halted` |
+| A gust of three or more frames that takes the stars 10 pixels off | Probably `halted` |
 | A gust that holds them 1.5 pixels or more off for 28 frames | Probably `halted` |
 | A smaller or shorter gust | Guiding |
 

@@ -25,18 +25,31 @@ type Fit { estimate: Estimate, misfit: F64, shimmer: F64, movements: Size }
 
 // The samples are in order of time. The doubt is one standard deviation.
 pub fn fit(samples: [Sample]) -> Estimate? {
-  // A knock is like the start of a new leg, so each place where one could have come is tried.
-  fits = List.filled_by(
-    samples.size,
-    knock => solve(legs_of(samples[..knock]) + legs_of(samples[knock..])),
-  )
-  calm = try fits.first()
-  knocked = try fits.filter(tried => tried.movements > 0).min_by(tried => tried.misfit)
-  is_knocked = calm.misfit - knocked.misfit > (knock_sigmas * knocked.shimmer).powi(2)
-  best = if is_knocked { knocked } else { calm }
+  sudden = try fit_with_knock(samples, 0)
+
+  // A knock in mid-exposure leaves one sample halfway.
+  knocked = if fit_with_knock(samples, 1) is some(split) { likelier(sudden, split) } else { sudden }
+  best = likelier(solve(legs_of(samples)), knocked)
 
   // It takes a second movement to show that the first wasn't partly a knock.
   if best.movements >= 2 { best.estimate } else { none }
+}
+
+// A knock is like the start of a new leg, so each place where one could have come is tried.
+fn fit_with_knock(samples: [Sample], spoiled: u8) -> Fit? {
+  fits = List.filled_by(
+    max(samples.size - spoiled, 0),
+    knock => solve(legs_of(samples[..knock]) + legs_of(samples[knock + spoiled..])),
+  )
+  fits.filter(tried => tried.movements > 0).min_by(tried => tried.misfit)
+}
+
+fn likelier(simpler: Fit, other: Fit) -> Fit {
+  if simpler.misfit - other.misfit > (knock_sigmas * other.shimmer).powi(2) {
+    other
+  } else {
+    simpler
+  }
 }
 
 // Each leg's samples, measured from that leg's mean.

@@ -14,7 +14,9 @@ fn there_and_back() -> List<Sample> {
 
 test "a step is told from the drift and the slack, wherever a knock comes" {
   var samples = there_and_back()
-  for edit sample in samples[each(0..36)..] { sample.shift.x += 15.0 }
+  (knock, unseen_at_first) = (each(0..36), each(0.0, 7.0))
+  for edit sample in samples[knock..] { sample.shift.x += 15.0 }
+  samples[knock].shift.x -= unseen_at_first
   expect fit(samples) is some(found) and found.step.distance_to(step) < 0.002
 }
 

@@ -1,5 +1,5 @@
 // Notices a motor that plainly isn't doing as it's asked. Distances are in pixels, and time is in
-// frames. A knock can look like any fault, so no verdict rests on the change between two frames.
+// frames. A knock can look like any fault, so no verdict rests on the change that one could make.
 import ./motors { Motor, Motors }
 import ./steady { SteadyDrift }
 import ./vector { Vector }
@@ -13,9 +13,14 @@ const longest_gap = 6.0
 // A good motor's steps may be this many times as long as described.
 const max_strength = 1.3
 
-// Stars have run away once they're this far from home, if they climbed this much of the way.
+// Stars have run away once they're this far from home, if they climbed enough of the way.
 const runaway_distance = 10.0
-const runaway_climb = 3.5
+
+// How far they have to climb, apart from a knock. One in mid-exposure is split over two frames.
+table Knock | runaway_climb: F64 {
+  sudden    | 3.5
+  split     | 2.5
+}
 
 // Stars have stalled if they stay this far off, and gain no more than drift and shimmer could give.
 const stalled_offset = 1.5
@@ -91,7 +96,13 @@ fn Watchdog.has_rushed(self) -> Bool {
 pub fn Watchdog.sees_fault(self, mount: Motors) -> Bool {
   if @may_be_drifting(mount) { return false }
   (ra, dec) = (@readings(mount, :ra), @readings(mount, :dec))
-  if @has_run_away() and (has_climbed(ra) or has_climbed(dec)) { return true }
+  if @has_run_away(ra, dec, :sudden) {
+    // One swing of a motor that's far too strong takes two frames too, but it isn't the first.
+    if @has_run_away(ra, dec, :split) or was_overshooting(ra) or was_overshooting(dec) {
+      return true
+    }
+  }
+
   if @looks.size < memory { return false }
   if @last_seen > @learning_until and (is_stuck(ra, dec) or is_stuck(dec, ra)) { return true }
   is_swinging(ra, mount.step(:ra).length()) or is_swinging(dec, mount.step(:dec).length())
@@ -119,18 +130,21 @@ fn Watchdog.readings(self, mount: Motors, motor: Motor) -> List<Reading> {
   })
 }
 
-// Slanted axes magnify the shimmer in a motor's readings, so this goes by the plain distance.
-fn Watchdog.has_run_away(self) -> Bool {
+// Slanted axes magnify the shimmer in a motor's readings, so the plain distance has to climb too.
+fn Watchdog.has_run_away(self, ra: [Reading], dec: [Reading], knock: Knock) -> Bool {
   readings = @looks.map(look => Reading {
     offset: look.shift.distance_to(@home),
     ordered: look.shift.plus(look.ordered).distance_to(@home) - look.shift.distance_to(@home),
   })
 
-  readings.last() is some(latest) and latest.offset >= runaway_distance and has_climbed(readings)
+  readings.last() is some(latest)
+    and latest.offset >= runaway_distance
+    and has_climbed(readings, knock)
+    and (has_climbed(ra, knock) or has_climbed(dec, knock))
 }
 
 // Whether the stars have gone outward by well more than they were sent.
-fn has_climbed(readings: [Reading]) -> Bool {
+fn has_climbed(readings: [Reading], knock: Knock) -> Bool {
   latest = readings.last() else return false
   outward = latest.offset.sign()
   var rises = List<F64>()
@@ -140,23 +154,42 @@ fn has_climbed(readings: [Reading]) -> Bool {
     rises.push(outward * (readings[i].offset - readings[i - 1].offset) - max_strength * asked)
   }
 
-  climb(rises) >= runaway_climb
+  climb(rises, knock) >= knock.runaway_climb
 }
 
-// The most that the latest few rises add up to, apart from their largest, which may be a knock.
-fn climb(rises: [F64]) -> F64 {
-  var total = 0.0, largest = 0.0, most = 0.0
+// The most that the latest few rises add up to, apart from the most of them that may be a knock.
+fn climb(rises: [F64], knock: Knock) -> F64 {
+  var total = 0.0, largest = 0.0, most = 0.0, second_part = 0.0
   for rise in reverse rises {
     total += rise
-    largest = max(largest, rise)
+    largest = max(largest, rise + second_part)
     most = max(most, total - largest)
+    if knock is :split { second_part = max(rise, 0.0) }
   }
 
   most
 }
 
-expect climb([0.0, 50.0, 0.0]) == 0.0
-expect climb([-9.0, 1.0, 2.0, 4.0]) == 3.0
+expect climb([0.0, 50.0, 0.0], :sudden) == 0.0
+expect climb([-9.0, 1.0, 2.0, 4.0], :sudden) == 3.0
+expect climb([-9.0, 1.0, 2.0, 4.0], :split) == 1.0
+
+// Whether the stars had already leapt further than they were sent, before their longest two moves.
+fn was_overshooting(readings: [Reading]) -> Bool {
+  var leapt = 0.0, longest = 0.0, had_overshot = false
+  for i in 2..readings.size - 1 {
+    swing = (readings[i + 1].offset - readings[i - 1].offset).abs()
+    if swing > longest {
+      longest = swing
+      had_overshot = leapt > max_strength * effort(readings[..i - 1])
+    }
+
+    move = (readings[i].offset - readings[i - 1].offset).abs()
+    if move >= min_swing { leapt += move }
+  }
+
+  had_overshot
+}
 
 fn is_stuck(readings: [Reading], other: [Reading]) -> Bool {
   if not has_stalled(readings) or effort(readings) < max_crosstalk * effort(other) { return false }
@@ -169,9 +202,9 @@ fn is_stuck(readings: [Reading], other: [Reading]) -> Bool {
     sent += latest
   }
 
-  // The stars didn't follow it, whichever frame a knock may have come before.
+  // The stars didn't follow it, whichever frame a knock may have come in or before.
   for knock in 0..places.size {
-    (before, after) = (response(places[..knock]), response(places[knock..]))
+    (before, after) = (response(places[..knock]), response(places[knock + 1..]))
     asked = before.asked + after.asked
     is_plain = asked >= F64(places.size) * min_spread * min_spread
       and before.made + after.made < stuck_share * asked
@@ -221,7 +254,7 @@ fn has_overshot(readings: [Reading]) -> Bool {
     moves.push((readings[i].offset - readings[i - 1].offset).abs())
   }
 
-  climb(moves) > swinging_strength * effort(readings)
+  climb(moves, :split) > swinging_strength * effort(readings)
 }
 
 // How far the stars went to both sides of home.
