@@ -22,7 +22,8 @@ These are our decisions until the owner says otherwise.
 7. Once it has halted, no motor moves until I send CALIBRATE or SETUP.
 8. Trial steps are like any others: whole, within the limit, and never ordered when too few stars agree.
 9. A dither is ordered once, and is never mistaken for drift or for a faulty motor.
-10. Good motors aren't halted for a single knock while guiding, even if it shows over two frames.
+10. Good motors aren't halted for a single knock while guiding, even if it shows over two frames, or for
+    a drift well within the limit under broken cloud.
 
 ## Other rules that a user would notice
 - Too few stars means fewer than three, or no more than half of the guide stars. So a field with only
@@ -63,7 +64,8 @@ These are our decisions until the owner says otherwise.
 - A large error is corrected by about half in each answer, and a small one by about a quarter.
 - When the limit applies, both motors are cut back alike, so the correction keeps its direction.
 - The drift's rate is learned for each frame and not each second, so frames should be evenly spaced.
-  It's only learned from two clear frames in a row, so the stars lag if every other one is clouded.
+  It isn't learned across a cloud, unless clouds of five frames or fewer keep coming. After such brief
+  clouds, each correction also allows for the drift under the next.
 - A frame of the wrong size is skipped, and the guide stars are kept.
 - Each movement has to be made by the next frame or the one after. Movements that come four frames late
   set the telescope swinging.

@@ -153,7 +153,8 @@ apart. The weather can look like a faulty motor too:
 | A drift that outruns the limit | `limited`, and then `halted` |
 | A steady drift within the limit, there from the lock on | Guiding |
 | The same, if it keeps the stars from home for 100 clear frames | It may be `halted`. That takes a drift within about 0.1 pixels a frame of the limit, or one of 4 or more with only some movements late. So can a fast one with dithers under about 20 frames apart. |
-| A drift of about a pixel a frame or more that sets in later | It may be `halted` |
+| A drift under broken cloud, if the clear frames can undo it with three fifths of the limit | Guiding, though the stars may lag |
+| A drift of about a pixel a frame or more that sets in later | It may be `halted`, with cloud or without |
 | A gust of three or more frames that takes the stars 10 pixels off | Probably `halted` |
 | A gust that holds them 1.5 pixels or more off for 28 frames | Probably `halted` |
 | A smaller or shorter gust | Guiding |

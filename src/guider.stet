@@ -171,11 +171,11 @@ fn Guider.guide(edit self, sighting: Sighting) -> Answer {
   proved require sighting.shift.is_within(pattern.max_shift) and not @known.homes.is_empty()
 
   :guiding(watch) = edit @mode else return @halt(sighting)
-  usual_note: Note = if @drift.is_in_sight { :guiding } else { :recovered }
+  usual_note: Note = if @drift.is_in_sight() { :guiding } else { :recovered }
   var tracked = @drift  // It's dropped on a halt, since the steps are then never sent.
   tracked.observe(sighting.shift)
   correction = tracked.steer(@motors, @home)
-  watch.record(@time, sighting.shift, @home, @motors.movement(correction.steps))
+  watch.record(@time, sighting.shift, @home, @motors.movement(correction.steps), tracked.rate)
   if watch.sees_fault(@motors) { return @halt(sighting) }
   @drift = tracked
   note: Note = if correction.is_limited { :limited } else { usual_note }

@@ -25,6 +25,14 @@ pub fn Vector.minus(self, other: Vector) -> Vector { Vector { x: @x - other.x, y
 
 pub fn Vector.times(self, factor: F64) -> Vector { Vector { x: @x * factor, y: @y * factor } }
 
+pub fn Vector.divided_by(self, parts: F64) -> Vector {
+  claim if @is_within(1e12) and 1.0 <= parts <= 1e12 {
+    is_part_of(result.x, @x) and is_part_of(result.y, @y)
+  }
+
+  @times(1.0 / parts)
+}
+
 pub fn Vector.distance_to(self, other: Vector) -> F64 { @minus(other).length() }
 
 // The claims about distances use these too, so they couldn't show a slip here.

@@ -55,11 +55,24 @@ const min_swing = 4.0
 const swinging_strength = 1.7
 
 // Where the stars and their home were in one frame, and the movement that its answer ordered.
-type Look { time: F64, shift: Vector, home: Vector, ordered: Vector }
+type Look {
+  time: F64,
+  shift: Vector,
+  home: Vector,
+  ordered: Vector,
+  rate: Vector,  // the drift's, as it had been learned by then
+  hidden: F64,   // how many frames had no stars, since the look before
+}
 
 // The same, along one motor's axis or away from home. It's all measured from the latest home, so
 // that `offset` only changes when the stars really move, and not when there's a dither.
-type Reading { offset: F64, home: F64 = 0.0, ordered: F64 }
+type Reading {
+  offset: F64,
+  home: F64 = 0.0,
+  ordered: F64,
+  drifted: F64,  // how far they should have drifted while they were hidden
+  was_hidden: Bool,
+}
 
 pub type Watchdog {
   looks: List<Look> = [],
@@ -75,11 +88,19 @@ pub fn Watchdog.new() -> Watchdog { Watchdog {} }
 pub fn Watchdog.from_lock(time: F64) -> Watchdog { Watchdog { since_lock: SteadyDrift(time) } }
 
 // `shift` and `home` are measured from where the stars were chosen.
-pub fn Watchdog.record(edit self, time: F64, shift: Vector, home: Vector, ordered: Vector) {
+pub fn Watchdog.record(
+  edit self,
+  time: F64,
+  shift: Vector,
+  home: Vector,
+  ordered: Vector,
+  rate: Vector,
+) {
   if edit @since_lock is some(drift) { drift.record(time, shift, ordered) }
   @frames_away = if shift.distance_to(home) < at_home { 0.0 } else { @frames_away + 1.0 }
   if time - @last_seen > longest_gap { @looks.clear() }
-  @looks = @looks.last_items(memory - 1) + [Look { time, shift, home, ordered }]
+  hidden = if @looks.is_empty() { 0.0 } else { time - @last_seen - 1.0 }
+  @looks = @looks.last_items(memory - 1) + [Look { time, shift, home, ordered, rate, hidden }]
   @home = home
   @last_seen = time
   if @looks.size == rush_frames and @has_rushed() { @learning_until = time + learning_time }
@@ -113,7 +134,7 @@ fn Watchdog.may_be_drifting(self, mount: Motors) -> Bool {
   latest = @looks.last() else return false
   var gap = 1.0, dithered = 0.0
   for look in @looks { dithered = max(dithered, look.home.distance_to(@home)) }
-  for i in 1..@looks.size { gap = max(gap, @looks[i].time - @looks[i - 1].time) }
+  for look in @looks[1..] { gap = max(gap, look.hidden + 1.0) }
 
   // An answer corrects half of the error, and may be a frame late. So the stars can lag by three
   // times what they drift between clear frames.
@@ -127,14 +148,26 @@ fn Watchdog.readings(self, mount: Motors, motor: Motor) -> List<Reading> {
     offset: mount.part_along(motor, look.shift.minus(@home)),
     home: mount.part_along(motor, look.home.minus(@home)),
     ordered: mount.part_along(motor, look.ordered),
+    drifted: mount.part_along(motor, @hidden_drift(look)),
+    was_hidden: look.hidden > 0.0,
   })
+}
+
+// This goes by the oldest rate that's remembered, since a motor that's running away spoils it.
+fn Watchdog.hidden_drift(self, look: Look) -> Vector {
+  (@looks.first() else look).rate.times(look.hidden)
 }
 
 // Slanted axes magnify the shimmer in a motor's readings, so the plain distance has to climb too.
 fn Watchdog.has_run_away(self, ra: [Reading], dec: [Reading], knock: Knock) -> Bool {
-  readings = @looks.map(look => Reading {
-    offset: look.shift.distance_to(@home),
-    ordered: look.shift.plus(look.ordered).distance_to(@home) - look.shift.distance_to(@home),
+  readings = @looks.map(look => {
+    offset = look.shift.distance_to(@home)
+    Reading {
+      offset,
+      ordered: look.shift.plus(look.ordered).distance_to(@home) - offset,
+      drifted: offset - look.shift.minus(@hidden_drift(look)).distance_to(@home),
+      was_hidden: look.hidden > 0.0,
+    }
   })
 
   readings.last() is some(latest)
@@ -143,7 +176,7 @@ fn Watchdog.has_run_away(self, ra: [Reading], dec: [Reading], knock: Knock) -> B
     and (has_climbed(ra, knock) or has_climbed(dec, knock))
 }
 
-// Whether the stars have gone outward by well more than they were sent.
+// Whether the stars have gone outward by well more than they were sent, or drifted under cloud.
 fn has_climbed(readings: [Reading], knock: Knock) -> Bool {
   latest = readings.last() else return false
   outward = latest.offset.sign()
@@ -151,7 +184,8 @@ fn has_climbed(readings: [Reading], knock: Knock) -> Bool {
   for i in 2..readings.size {
     // Either of the last two answers may have been carried out just now.
     asked = readings[i - 2..i].sum(reading => max(outward * reading.ordered, 0.0))
-    rises.push(outward * (readings[i].offset - readings[i - 1].offset) - max_strength * asked)
+    expected = max_strength * asked + max(outward * readings[i].drifted, 0.0)
+    rises.push(outward * (readings[i].offset - readings[i - 1].offset) - expected)
   }
 
   climb(rises, knock) >= knock.runaway_climb
@@ -214,6 +248,8 @@ fn is_stuck(readings: [Reading], other: [Reading]) -> Bool {
   true
 }
 
+fn is_cloudy(readings: [Reading]) -> Bool { readings.any(reading => reading.was_hidden) }
+
 fn effort(readings: [Reading]) -> F64 { readings.sum(reading => reading.ordered.abs()) }
 
 // A motor that holds the stars at home against a fast drift doesn't seem to move them either.
@@ -223,7 +259,10 @@ fn has_stalled(readings: [Reading]) -> Bool {
   readings.chunks(memory / 4).all(quarter => {
     away = quarter.map(reading => (usual - reading.home).sign() * (reading.offset - reading.home))
     progress = quarter.map(reading => (usual - reading.home).sign() * (reading.offset - last))
-    mean(away) >= stalled_offset and mean(progress) <= stalled_progress
+
+    // Each cloud lets the stars drift off again, so a good motor may only bring them back briefly.
+    came_back = is_cloudy(quarter) and away.any(offset => offset < stalled_offset)
+    not came_back and mean(away) >= stalled_offset and mean(progress) <= stalled_progress
   })
 }
 
@@ -240,8 +279,9 @@ fn response(places: [(F64, F64)]) -> Response {
 
 // A motor that's far too strong overshoots again and again. A good one's swings die down quickly.
 fn is_swinging(readings: [Reading], step_length: F64) -> Bool {
-  // Dithers to and fro can swing the stars with a good motor too.
-  if readings.any(reading => reading.home != 0.0) and not has_overshot(readings) { return false }
+  // Dithers to and fro, or a fast drift under clouds, can swing the stars with a good motor too.
+  is_disturbed = is_cloudy(readings) or readings.any(reading => reading.home != 0.0)
+  if is_disturbed and not has_overshot(readings) { return false }
   swings = readings.chunks(memory / 4).map(quarter => swing_of(quarter))
   swings.all(swing => swing >= min_swing + 2.0 * step_length)
     and every i in 1..swings.size { swings[i] >= swings[i - 1] / 2.0 }
