@@ -130,10 +130,13 @@ fn is_above_lines(image: Frame, center: Pixel, sky_level: u16, bar: Int) -> Bool
 
 type Line = row | column
 
+// How much higher one pixel reads than another.
+type Gap = Int where -65535 <= it <= 65535
+
 // The most that a line may add to a pixel, judging by how much higher it reads than those that the
 // ring is on. It's `across` lines from the center's own.
 fn warmth(image: Frame, center: Pixel, line: Line, across: Int) -> u32 {
-  var gaps = List<Int>()
+  var gaps = List<Gap>()
   for distance in reach..reach + 2 * line_samples by 2 {
     if gaps.size >= line_samples { break }
     for along in [-distance, distance] {
