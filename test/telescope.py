@@ -20,11 +20,13 @@ def paint(pixels, side, place, peak=20000):
             pixels[y * side + x] += int(peak * 0.5 ** (abs(complex(x, y) - place) / 1.5) ** 2)
 
 
-def expose(places, sky=SKY):
+def expose(places, sky=SKY, faint=()):
     start = rng.randrange(SIDE * SIDE)
     pixels = sky[start : start + SIDE * SIDE]
     for place in places:
         paint(pixels, SIDE, place)
+    for place in faint:
+        paint(pixels, SIDE, place, peak=700)
     return pixels.tobytes()
 
 
@@ -54,13 +56,16 @@ class Telescope(Controller):
         self.lock()
 
     def lock(self):
-        assert self.ask(expose(self.stars, self.sky)) == (0, 0, "locked")
+        assert self.ask(self.expose(0)) == (0, 0, "locked")
+
+    def expose(self, shift):
+        return expose([star + shift for star in self.stars], self.sky)
 
     def look(self, frame=None):
         """Sends the stars, or else the given frame, and obeys the answer. Returns its note."""
         self.error += self.drift
         shift = self.error + complex(rng.gauss(0, self.shimmer), rng.gauss(0, self.shimmer))
-        *steps, note = self.ask(frame or expose([star + shift for star in self.stars], self.sky))
+        *steps, note = self.ask(frame or self.expose(shift))
         self.steps = tuple(steps)
         assert max(map(abs, steps)) <= self.limit
         if note not in ("guiding", "recovered", "limited"):
