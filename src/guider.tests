@@ -1,5 +1,6 @@
 import random
 import ./canvas { Backdrop, Sensor, WarmLine, field, starry }
+import ./rig { heading }
 
 // A telescope that obeys its guider. Its camera is at an angle to its motors, and has hot pixels.
 type Telescope { guider: Guider, error: Vector = vector.zero, frames: Int = 0 }
@@ -87,6 +88,40 @@ test "a guide star that's cut off by the edge has no vote" {
   var telescope = locked_telescope()
   telescope.knock(-21.0, 0.0)
   expect telescope.look().sighting?.agreeing == 5
+}
+
+// A place that's `gap` pixels inside any one of the four edges.
+fn near_any_edge(gap: F64) -> Vector {
+  each(Vector(gap, 30.3), Vector(95.0 - gap, 33.0), Vector(45.6, gap), Vector(50.0, 63.0 - gap))
+}
+
+fn has_voter_at(place: Vector, image: Frame) -> Bool {
+  centers_in(image, 60000).any(center => center.distance_to(place) < 1.5)
+}
+
+test "a star that's whole keeps its vote, whatever faint light joins it to the edge" {
+  var rng = random.new(each(0..150)), scene = starry([])
+  (peak, blur) = (1000.0 * 50.0.pow(rng.float()), 0.8 + 2.0 * rng.float())
+
+  // Its own light has fallen to two and a half times the noise by then.
+  radius = blur * (2.0 * (peak / 25.0).ln()).sqrt()
+  place = near_any_edge(1.1 * radius + 0.5 + 3.0 * rng.float())
+  scene.add_star(place, peak, blur)
+  for _ in 0..rng.between(1, 3) {
+    offset = heading(6.3 * rng.float()).times(blur * (3.5 + 3.0 * rng.float()))
+    scene.add_star(place.plus(offset), 0.05 * peak * rng.float(), blur)
+  }
+
+  expect has_voter_at(place, scene.expose(rng.below(1000)))
+}
+
+test "one that the edge cuts off has none, even if it's drawn out toward it" {
+  var rng = random.new(each(0..100)), scene = starry([])
+  (peak, blur) = (300.0 * 100.0.pow(rng.float()), 0.8 + 2.0 * rng.float())
+  tip = near_any_edge(2.0 * blur * rng.float())
+  inward = Vector(48.0, 32.0).minus(tip).shortened_to(blur)
+  for i in 0..rng.between(1, 5) { scene.add_star(tip.plus(inward.times(F64(i))), peak, blur) }
+  expect centers_in(scene.expose(rng.below(1000)), 60000).is_empty()
 }
 
 type Visible = Int where 0 <= it <= 6

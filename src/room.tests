@@ -23,3 +23,13 @@ test "a guide star that's hidden can't make up for one at the edge, and nor can 
   expect room.clearance(Vector(-10.0, 0.0)) > 0.0
   expect room.clearance(Vector(-20.0, 0.0)) < 0.0
 }
+
+test "a faint neighbor takes none of a star's room" {
+  var scene = starry(field[..3], peak: 20000.0)
+  alone = scene.expose()
+  scene.add_star(field[0].plus(Vector(-6.0, 1.0)), 700.0)
+  [without, beside] = [alone, scene.expose()].map(
+    image => Room(image, stars.find(image), field[..3], vector.zero).clearance(Vector(-10.0, 0.0))
+  ) else panic("there are two")
+  expect beside >= without - 1.0
+}
