@@ -24,6 +24,7 @@ These are our decisions until the owner says otherwise.
 9. A dither is ordered once, and is never mistaken for drift or for a faulty motor.
 10. Good motors aren't halted for a single knock while guiding, even if it shows over two frames, or for
     a drift well within the limit under broken cloud.
+11. A guide star that's whole doesn't lose its vote to the edge.
 
 ## Other rules that a user would notice
 - Too few stars means fewer than three, or no more than half of the guide stars. So a field with only
@@ -49,7 +50,8 @@ These are our decisions until the owner says otherwise.
 - It also has to stand well above the pixels 8 away from it, so a faint, soft star is passed over.
 - A star is crowded if another with a tenth of its light is within 12 pixels.
 - A star less than about 1.5 pixels wide looks like a hot pixel, so such a camera needs defocusing.
-- A guide star that later saturates is still followed. One that the edge cuts off has no vote.
+- A guide star that later saturates is still followed. One that the edge cuts off has no vote. That
+  means that its own light shows above the noise on the outermost pixel, and not just a neighbor's.
 - Nor has one that's no brighter than the unevenness of the sky around it, as on a cloud's steep edge.
 - Nor has a sharp, faint one that's on a hot pixel, since it looks like that pixel's leak.
 - The sky is measured in tiles of about 32 pixels. Bright glow that curves sharply within a few tiles

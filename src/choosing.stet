@@ -3,8 +3,9 @@ part proofs/choosing
 
 import ./contrast
 import ./frame { Frame, Side }
+import ./shape { Spread }
 import ./sky { Sky }
-import ./stars { Spread, Star }
+import ./stars { Star }
 import ./vector { Vector }
 
 const max_guide_stars = 12

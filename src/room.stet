@@ -18,20 +18,18 @@ pub data Room { margins: List<Margins>, guide_stars: Size }
 pub fn Room.new(image: Frame, seen: [Star], homes: [Vector], shift: Vector) -> Room {
   margins = homes.filter_map(home => {
     star = try seen.first_where(found => pattern.agrees(home, found.center, shift))
-    margins_of(star, image)
+    some(margins_of(star, image))
   })
 
   Room { margins, guide_stars: homes.size }
 }
 
-fn margins_of(star: Star, image: Frame) -> Margins? {
-  columns = star.pixels.map(pixel => F64(pixel.x))
-  rows = star.pixels.map(pixel => F64(pixel.y))
+fn margins_of(star: Star, image: Frame) -> Margins {
   Margins {
-    left: (try columns.min()) - border,
-    right: F64(image.width - 1) - border - (try columns.max()),
-    up: (try rows.min()) - border,
-    down: F64(image.height - 1) - border - (try rows.max()),
+    left: star.outline.left - border,
+    right: F64(image.width - 1) - border - star.outline.right,
+    up: star.outline.top - border,
+    down: F64(image.height - 1) - border - star.outline.bottom,
   }
 }
 

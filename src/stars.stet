@@ -2,6 +2,7 @@
 import ./averages { median }
 import ./frame { Frame, Pixel, block }
 import ./hills { Hill }
+import ./shape { Outline, Sample, Shape, Spread }
 import ./sky { Sky }
 import ./vector { Vector }
 
@@ -22,15 +23,10 @@ pub data Star {
   peak: F64,   // the light above the sky in its brightest pixel, even if that's hot
   noise: F64,  // what the sky's noise adds to `flux`, as a standard deviation
   spread: Spread,
-  // whether it runs over the frame's edge, so that it seems further in than it is
+  outline: Outline,
+  // whether that reaches the frame's edge, so that it seems further in than it is
   is_cut_off: Bool,
 }
-
-// The standard deviations of a star's light, along its longest and its shortest direction.
-pub data Spread { long: F64, short: F64 }
-
-// How much one pixel counts toward a star's center and spread.
-type Sample { place: Vector, weight: F64 }
 
 // The star has several pixels, and each of them has at least four bright neighbors.
 pub spec fn Star.is_spread_out(self, image: Frame, background: Sky) -> Bool {
@@ -60,10 +56,10 @@ pub fn find(image: Frame) -> List<Star> {
     invariant every star in found { not (star.noise < 0.0) }
 
     var hill = whole
-    is_cut_off = hill.pixels.any(pixel => is_at_edge(image, pixel))
+    at_edge = hill.pixels.filter(pixel => is_at_edge(image, pixel))
     hill.pixels.retain(pixel => not is_at_edge(image, pixel))
     if hill.pixels.size < min_area { continue }
-    if measure(image, background, hill, is_cut_off) is some(star) { found.push(star) }
+    if measure(image, background, hill, at_edge) is some(star) { found.push(star) }
   }
 
   found.sort_by(star => -star.flux)
@@ -118,7 +114,7 @@ fn height_at(image: Frame, background: Sky, x: Int, y: Int) -> u16 {
 }
 
 // Returns none if nothing bright is left of the hill once its hot pixels are mended.
-fn measure(image: Frame, background: Sky, take hill: Hill, is_cut_off: Bool) -> Star? {
+fn measure(image: Frame, background: Sky, take hill: Hill, at_edge: [Pixel]) -> Star? {
   require background.is_size_of(image)
   proved require every pixel in hill.pixels { not is_at_edge(image, pixel) }
   claim if result is some(star) { star.pixels == (old hill).pixels and not (star.noise < 0.0) }
@@ -140,27 +136,26 @@ fn measure(image: Frame, background: Sky, take hill: Hill, is_cut_off: Bool) -> 
   }
 
   if samples.is_empty() { return none }
-  center =
-    Vector(weighted_mean(samples, place => place.x), weighted_mean(samples, place => place.y))
-  spread = spread_of(samples, center)
+  form = Shape(samples)
+  (center, spread) = (form.center, form.spread())
+  outline = Outline(hill.pixels + at_edge, samples)
+  is_cut_off = not (0.0 < outline.left
+    and outline.right < F64(image.width - 1)
+    and 0.0 < outline.top
+    and outline.bottom < F64(image.height - 1))
 
   // A bell-shaped star has the same share of its light beyond the foot as of its height below it.
   flux /= 1.0 - F64(hill.foot) / F64(hill.top)
-  Star { center, pixels: hill.pixels, flux, peak, noise: variance.sqrt(), spread, is_cut_off }
-}
-
-fn spread_of(samples: [Sample], center: Vector) -> Spread {
-  xx = weighted_mean(samples, place => (place.x - center.x).powi(2))
-  yy = weighted_mean(samples, place => (place.y - center.y).powi(2))
-  xy = weighted_mean(samples, place => (place.x - center.x) * (place.y - center.y))
-  mean = (xx + yy) / 2.0 + 1.0 / 12.0  // Each pixel is a square, with a variance of its own.
-  stretch = ((xx - yy) / 2.0).hypot(xy)
-  Spread { long: (mean + stretch).sqrt(), short: (mean - stretch).sqrt() }
-}
-
-fn weighted_mean(samples: [Sample], value_at: fn(Vector) -> F64) -> F64 {
-  samples.sum(sample => sample.weight * value_at(sample.place))
-    / samples.sum(sample => sample.weight)
+  Star {
+    center,
+    pixels: hill.pixels,
+    flux,
+    peak,
+    noise: variance.sqrt(),
+    spread,
+    outline,
+    is_cut_off,
+  }
 }
 
 // A pixel's light above the sky. If the pixel is hot, its neighbors stand in for it. They're those
