@@ -81,6 +81,25 @@ def a_dither_needs_room():
     assert scope.dither("2,0") == (10, 0)  # That leaves just 8 pixels.
 
 
+def a_dither_leaves_the_stars_whole():
+    for third, step, width, refused, accepted in [
+        (99 + 60j, 0.13, 3, 20, 10),
+        (112 + 60j, 0.1, 5, 7, -7),
+        (108.5 + 60j, 0.1, 8, 10, -10),
+    ]:
+        options = dict(stars=[40 + 40j, 60 + 90j, third], ra=step, dec=step * 1j, width=width)
+        scope = Perfect(**options)
+        scope.run(10)
+        assert scope.say(f"DITHER {refused},0").startswith("ERROR no-room ")
+        assert (scope.look(), scope.steps) == ("guiding", (0, 0))
+
+        scope = Perfect(**options)
+        scope.run(10)
+        assert scope.dither(f"{accepted},0") == (10 * accepted, 0)
+        assert all(scope.look() == "guiding" for _ in range(40))
+        assert abs(scope.error - accepted) <= 0.5
+
+
 def a_dither_holds_until_a_setup():
     scope = Perfect()
     scope.dither("3,-2")
@@ -115,5 +134,6 @@ with server():
     a_late_dither_is_not_ordered_again()
     bad_dithers_change_nothing()
     a_dither_needs_room()
+    a_dither_leaves_the_stars_whole()
     a_dither_holds_until_a_setup()
     a_worn_mount_is_dithered_all_night()

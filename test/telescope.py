@@ -13,20 +13,22 @@ SKY = array.array("H", (round(rng.gauss(1000, 10)) for _ in range(2 * SIDE * SID
 QUIET_SKY = array.array("H", [1000] * len(SKY))
 
 
-def paint(pixels, side, place, peak=20000):
-    """Adds a star that's 3 pixels wide."""
-    for y in range(max(int(place.imag) - 7, 0), min(int(place.imag) + 8, side)):
-        for x in range(max(int(place.real) - 7, 0), min(int(place.real) + 8, side)):
-            pixels[y * side + x] += int(peak * 0.5 ** (abs(complex(x, y) - place) / 1.5) ** 2)
+def paint(pixels, side, place, peak=20000, width=3):
+    """Adds a star that's `width` pixels wide at half its height."""
+    column, row, reach = int(place.real), int(place.imag), int(2.5 * width)
+    for y in range(max(row - reach, 0), min(row + reach + 1, side)):
+        for x in range(max(column - reach, 0), min(column + reach + 1, side)):
+            away = abs(complex(x, y) - place) / (width / 2)
+            pixels[y * side + x] += int(peak * 0.5 ** away**2)
 
 
-def expose(places, sky=SKY, faint=()):
+def expose(places, sky=SKY, width=3, faint=()):
     start = rng.randrange(SIDE * SIDE)
     pixels = sky[start : start + SIDE * SIDE]
     for place in places:
-        paint(pixels, SIDE, place)
+        paint(pixels, SIDE, place, width=width)
     for place in faint:
-        paint(pixels, SIDE, place, peak=700)
+        paint(pixels, SIDE, place, peak=700, width=width)
     return pixels.tobytes()
 
 
@@ -46,11 +48,11 @@ class Telescope(Controller):
 
     setup, sky, shimmer = SETUP, SKY, SHIMMER
 
-    def __init__(self, ra=0.1, dec=0.1j, is_worn=False, stars=FIELD, drift=0.04 + 0.03j):
+    def __init__(self, ra=0.1, dec=0.1j, is_worn=False, stars=FIELD, drift=0.04 + 0.03j, width=3):
         super().__init__(self.setup)
         self.limit = int(self.setup.split("limit=")[1])
         self.ra, self.dec = Motor(ra, int(is_worn)), Motor(dec, int(is_worn))
-        self.stars, self.drift = stars, drift
+        self.stars, self.drift, self.width = stars, drift, width
         self.owed = [(0, 0)] if is_worn else []
         self.error = self.driven = 0j
         self.lock()
@@ -59,7 +61,7 @@ class Telescope(Controller):
         assert self.ask(self.expose(0)) == (0, 0, "locked")
 
     def expose(self, shift):
-        return expose([star + shift for star in self.stars], self.sky)
+        return expose([star + shift for star in self.stars], self.sky, self.width)
 
     def look(self, frame=None):
         """Sends the stars, or else the given frame, and obeys the answer. Returns its note."""
