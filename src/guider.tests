@@ -410,3 +410,40 @@ test "a row of stars is known again after a dither of its own spacing, even a la
     expect given.note == :guiding and given.steps == motors.still
   }
 }
+
+test "dithers may go nearly as far as keeps enough stars whole, and none of them stops the guiding" {
+  var rng = random.new(each(0..100))
+  (peak, blur) = (1000.0 * 40.0.pow(rng.float()), 1.0 + 1.5 * rng.float())
+  (places, needed) = each((field[..3], 3), (field[..], 4))
+  mount = Motors.new(Vector(0.1, 0.0), Vector(0.0, 0.1), 500) else panic("they were refused")
+  var fresh = Guider(canvas.camera, mount), error = vector.zero
+  expect fresh.answer(starry(places, error, peak, blur).expose()).sighting?.agreeing == places.size
+
+  // A star's light has fallen to the noise by this far from its center, with two pixels to spare.
+  ample = blur * (2.0 * (peak / 10.0).ln()).sqrt() + 2.0
+  for _ in 0..3 {
+    (from, direction) = (fresh.home, heading(6.3 * rng.float()))
+    for length in reverse 0..=80 {
+      home = direction.times(F64(length) / 4.0)
+      if fresh.dither(home) is none { break }
+      overshot = from.plus(home.minus(from).times(1.3))
+      expect count_inside(places, home, max(ample, 8.1)) < needed
+        or count_inside(places, overshot, ample) < needed
+    }
+
+    // The steps are 30% too long.
+    for _ in 0..12 {
+      given = fresh.answer(starry(places, error, peak, blur).expose(rng.below(1000)))
+      expect given.note == :guiding
+      error = error.plus(mount.movement(given.steps).times(1.3))
+    }
+
+    expect error.distance_to(fresh.home) < 0.5
+  }
+}
+
+fn count_inside(places: [Vector], shift: Vector, gap: F64) -> Size {
+  places
+    .map(place => place.plus(shift))
+    .count(place => gap <= place.x <= 95.0 - gap and gap <= place.y <= 63.0 - gap)
+}
