@@ -2,13 +2,9 @@
 
 ## Open questions about the spec
 These are our decisions until the owner says otherwise.
-- **What if a dither needs more steps than the limit?** The limit wins. The answer is `limited`, and
-  the next ones order the rest as fast as they may.
-- **What does DITHER do during a halt?** It's accepted and moves home, but the halt stands. The move is
-  ordered once CALIBRATE has measured the motors.
-- **Should a dither need more room for wide stars?** It needs just the 8 pixels. A bright star that's
-  4 to 6 pixels wide can already be cut off there, and an overlong step carries any star further. If
-  that leaves too few, the answer is `clouded` until the telescope is moved back, or gets a new SETUP.
+- **Should a dither's 30% be measured from where the stars really are?** It's measured from the present
+  home, as asked, even if they haven't got there yet. So two dithers with no frame between them can go
+  further than one, and overlong steps can then strand the stars.
 
 ## Rules that must always hold
 1. Every frame that I send gets exactly one answer, in the order I sent them.
@@ -24,7 +20,8 @@ These are our decisions until the owner says otherwise.
 9. A dither is ordered once, and is never mistaken for drift or for a faulty motor.
 10. Good motors aren't halted for a single knock while guiding, even if it shows over two frames, or for
     a drift well within the limit under broken cloud.
-11. A guide star that's whole doesn't lose its vote to the edge.
+11. A guide star that's whole doesn't lose its vote to the edge, and a dither is refused unless it
+    leaves enough of them whole or is `DITHER 0,0`.
 
 ## Other rules that a user would notice
 - Too few stars means fewer than three, or no more than half of the guide stars. So a field with only
@@ -85,4 +82,9 @@ These are our decisions until the owner says otherwise.
 - A dither waits for the first answer that may carry a correction, so it outlasts clouds and measuring.
 - The drift's rate isn't learned while a dither is being ordered, or from the two frames after that.
 - Room for a dither is judged from where all the guide stars were chosen, whichever are in sight. The
-  edge is the center of the outermost pixel.
+  edge is the center of the outermost pixel. A star's outline changes a little as it moves, so a dither
+  keeps it up to 2 pixels short of that.
+- A dither that needs more steps than the limit gets `limited`, and the next answers order the rest as
+  fast as they may.
+- A DITHER during a halt is accepted and moves home, but the halt stands. The move is ordered once
+  CALIBRATE has measured the motors.

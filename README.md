@@ -91,7 +91,18 @@ These refusals are tried in order. Each has a reason, changes nothing, and leave
 | `ERROR bad-dither` | It isn't followed by just two numbers from -20 to 20, written as in `ra`. |
 | `ERROR no-stars` | No guide stars have been chosen. |
 | `ERROR busy` | The motors are being measured. |
-| `ERROR no-room` | Too few guide stars would be at least 8 pixels from the edge. `DITHER 0,0` always has room. |
+| `ERROR no-room` | Too few guide stars would be at least 8 pixels from the edge. Or too few would be whole, at the new home or after a move 30% longer than the one there from the present home. `DITHER 0,0` always has room. |
+
+*Whole* means not cut off by the edge, at the size that a star had when it was chosen. So the stars can
+still be stranded at the edge by:
+- worse seeing or a clearer sky, which makes them larger
+- a knock, or drift under a cloud or while the motors are being measured
+- a motor that's reversed, points elsewhere than described, or has steps over 30% too long
+- overlong steps on `DITHER 0,0`, or on a dither that's sent before the stars are at the present home
+- rarely, a halo that seems to grow as its star moves, if the dither and the steps are both at their limit
+
+The answer is then `clouded` or `lost`, until the telescope is moved back or gets a new SETUP. Even
+`DITHER 0,0` moves nothing while too few stars agree.
 
 **`CALIBRATE`** starts measuring the motors afresh, and ends any halt. The reply is `CALIBRATING`. If no
 guide stars have been chosen, it's `ERROR no-stars` and a reason, and nothing changes.
@@ -198,8 +209,8 @@ where home is:
 - `DITHER 0,0` is never refused for lack of room.
 
 It's only tested that the steps aim at that home and keep the stars there, and that a dither is ordered
-in full, just once, and isn't mistaken for drift or a fault. DITHER's replies and the 8 pixels of room
-are only tested too. REVIEWS.md has cases where a dither goes wrong.
+in full, just once, and isn't mistaken for drift or a fault. DITHER's replies, the 8 pixels of room
+and keeping the stars whole are only tested too. REVIEWS.md has cases where a dither goes wrong.
 
 **Measuring is bounded.** It's proved that:
 - Each CALIBRATE leads to at most 149 answers of `calibrating`, and none of them moves both motors.

@@ -154,7 +154,12 @@ pub const field: List<Vector> = [
 ]
 
 // A dark sky with stars at `places`, all moved by `shift`.
-pub fn starry(places: [Vector], shift: Vector = vector.zero, peak: F64 = 3000.0, blur: F64 = 1.3) -> Canvas {
+pub fn starry(
+  places: [Vector],
+  shift: Vector = vector.zero,
+  peak: F64 = 3000.0,
+  blur: F64 = 1.3,
+) -> Canvas {
   var scene = Canvas()
   for place in places { scene.add_star(place.plus(shift), peak, blur) }
   scene

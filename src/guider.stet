@@ -19,7 +19,8 @@ pub type Guider {
   pub readonly camera: Camera,
   pub readonly motors: Motors,  // as last measured, or else as described
   described: Motors,
-  known: Pattern = Pattern {},            // empty until the guide stars have been chosen
+  known: Pattern = Pattern {},  // empty until the guide stars have been chosen
+  room_as_chosen: Room = Room { margins: [], guide_stars: 0 },
   pub readonly home: Home = vector.zero,  // the latest accepted dither
   drift: Drift = Drift.new(),
   mode: Mode = :guiding(Watchdog.new()),
@@ -97,11 +98,12 @@ pub fn Guider.dither(edit self, home: Home) -> Refusal? {
   claim identical(self, if result is none { Guider { ..old self, home } } else { old self })
   claim (result == :no_stars) == @known.homes.is_empty()
   claim if not @known.homes.is_empty() { (result == :busy) == (@trial_frames_left() > 0) }
-  claim if home == vector.zero { result != :no_room }
+  claim if home == vector.zero { result != :no_room and result != :cut_off }
 
   if @known.homes.is_empty() { return :no_stars }
   if @mode is :calibrating(_) { return :busy }
   if not dither.has_room(@camera, @known.homes, home) { return :no_room }
+  if not dither.keeps_whole(@room_as_chosen, @home, home) { return :cut_off }
   @home = home
   none
 }
@@ -125,6 +127,7 @@ fn Guider.lock_on(edit self, image: Frame) -> Answer {
   chosen = choosing.choose(image, @camera.saturation)
   if chosen.size < pattern.min_stars { return Answer { note: :too_few_stars } }
   @known = Pattern(chosen.map(star => star.center), centers_in(image, @camera.saturation))
+  @room_as_chosen = Room.as_chosen(image, chosen)
   @mode = :guiding(Watchdog.from_lock(@time))
   Answer { note: :locked, sighting: Sighting { shift: vector.zero, agreeing: chosen.size } }
 }

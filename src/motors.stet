@@ -9,6 +9,9 @@ const longest_step = 100.0
 // movement of both motors, and it's likelier that the calibration is wrong.
 const min_axis_sine = 0.342
 
+// A good motor's steps may be this many times as long as described.
+pub const max_strength = 1.3
+
 pub type Limit = Int where 1 <= it <= 1_000_000
 
 // No answer can move the stars by more pixels than this.

@@ -24,6 +24,17 @@ pub fn Room.new(image: Frame, seen: [Star], homes: [Vector], shift: Vector) -> R
   Room { margins, guide_stars: homes.size }
 }
 
+// The room that guide stars have where they were chosen. They're whole there, so even one that's
+// within the border may move along it.
+pub fn Room.as_chosen(image: Frame, chosen: [Star]) -> Room {
+  margins = chosen.map(star => {
+    Margins { left, right, up, down } = margins_of(star, image)
+    Margins { left: max(left, 0.0), right: max(right, 0.0), up: max(up, 0.0), down: max(down, 0.0) }
+  })
+
+  Room { margins, guide_stars: chosen.size }
+}
+
 fn margins_of(star: Star, image: Frame) -> Margins {
   Margins {
     left: star.outline.left - border,

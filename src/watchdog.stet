@@ -1,6 +1,6 @@
 // Notices a motor that plainly isn't doing as it's asked. Distances are in pixels, and time is in
 // frames. A knock can look like any fault, so no verdict rests on the change that one could make.
-import ./motors { Motor, Motors }
+import ./motors { Motor, Motors, max_strength }
 import ./steady { SteadyDrift }
 import ./vector { Vector }
 
@@ -9,9 +9,6 @@ const memory = 28
 
 // After a longer gap than this, there's no telling what the motors did from what the drift did.
 const longest_gap = 6.0
-
-// A good motor's steps may be this many times as long as described.
-const max_strength = 1.3
 
 // Stars have run away once they're this far from home, if they climbed enough of the way.
 const runaway_distance = 10.0
