@@ -120,9 +120,10 @@ fn is_above_lines(image: Frame, center: Pixel, sky_level: u16, bar: Int) -> Bool
   var clear = 0
   for (dx, dy) in block {
     value = Line.row.value_at(image, center, dx, dy) else continue
-    added = Int(rows[dy + 1]) + columns[dx + 1]
-    is_slight = slight_warmth * added < value - sky_level
-    if (if is_slight { value } else { value - added }) > bar { clear += 1 }
+    (row, column) = (rows[dy + 1], columns[dx + 1])
+    is_slight = slight_warmth * (Int(row.usual) + column.usual) < value - sky_level
+    own = if is_slight { value } else { value - row.most - column.most }
+    if own > bar { clear += 1 }
   }
 
   clear >= min_pixels
@@ -133,9 +134,11 @@ type Line = row | column
 // How much higher one pixel reads than another.
 type Gap = Int where -65535 <= it <= 65535
 
-// The most that a line may add to a pixel, judging by how much higher it reads than those that the
-// ring is on. It's `across` lines from the center's own.
-fn warmth(image: Frame, center: Pixel, line: Line, across: Int) -> u32 {
+// What a line adds to its pixels.
+type Warmth { usual: u16 = 0, most: u32 = 0 }
+
+// Compares a line with the two that the ring is on. It's `across` lines from the center's own.
+fn warmth(image: Frame, center: Pixel, line: Line, across: Int) -> Warmth {
   var gaps = List<Gap>()
   for distance in reach..reach + 2 * line_samples by 2 {
     if gaps.size >= line_samples { break }
@@ -148,13 +151,14 @@ fn warmth(image: Frame, center: Pixel, line: Line, across: Int) -> u32 {
     }
   }
 
-  if gaps.is_empty() { return 0 }
+  if gaps.is_empty() { return Warmth {} }
   gaps.sort()
-  (low, usual) = (gaps[(gaps.size - 1) / 4], gaps[(gaps.size - 1) / 2])
+  (low, usual) = (gaps[(gaps.size - 1) / 3], gaps[(gaps.size - 1) / 2])
 
-  // A line may be much less even than the sky, so one that's warm nearly all along gets a margin.
-  margin = if low > 0 { min(usual / 2 + 4 * (usual - low), 4 * low) } else { 0 }
-  u32(max(usual + margin, 0))
+  // A line may be much less even than the sky, so it gets a margin. But it has to be warm for two
+  // thirds of the way, as a row of stars isn't.
+  margin = usual / 2 + 6 * (usual - low)
+  Warmth { usual: u16(max(usual, 0)), most: u32(max(min(usual + margin, 6 * low), 0)) }
 }
 
 // Returns none beyond the frame's edge.
