@@ -106,7 +106,7 @@ fn is_unsaturated(star: Star, image: Frame, saturation: u16) -> Bool {
 }
 
 fn is_well_inside(star: Star, image: Frame) -> Bool {
-  not star.is_cut_off and has_margin(star.center, image.width, image.height)
+  not star.is_cut_off(image) and has_margin(star.center, image.width, image.height)
 }
 
 pub fn has_margin(place: Vector, width: Side, height: Side) -> Bool {

@@ -140,8 +140,9 @@ fn centers_in(image: Frame, saturation: u16) -> List<Vector> {
 }
 
 fn voters_in(image: Frame, saturation: u16) -> List<Star> {
-  stars.find(image)
-    .filter(star => not star.is_cut_off and contrast.is_visible(image, star.center, saturation))
+  stars.find(image).filter(
+    star => not star.is_cut_off(image) and contrast.is_visible(image, star.center, saturation)
+  )
 }
 
 fn Guider.follow(edit self, image: Frame) -> Answer {

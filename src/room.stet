@@ -37,10 +37,10 @@ pub fn Room.as_chosen(image: Frame, chosen: [Star]) -> Room {
 
 fn margins_of(star: Star, image: Frame) -> Margins {
   Margins {
-    left: star.outline.left - border,
-    right: F64(image.width - 1) - border - star.outline.right,
-    up: star.outline.top - border,
-    down: F64(image.height - 1) - border - star.outline.bottom,
+    left: F64(star.outline.left) - border,
+    right: F64(image.width - 1) - border - F64(star.outline.right),
+    up: F64(star.outline.top) - border,
+    down: F64(image.height - 1) - border - F64(star.outline.bottom),
   }
 }
 

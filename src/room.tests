@@ -9,7 +9,8 @@ test "the clearance says whether a movement would leave enough stars whole" {
   direction = rig.heading(F64(each(0..7)))
   for distance in 0..50 {
     movement = direction.times(F64(distance))
-    whole = stars.find(starry(homes, movement, peak).expose()).count(star => not star.is_cut_off)
+    whole =
+      stars.find(starry(homes, movement, peak).expose()).count(star => not star.is_cut_off(image))
 
     // A star's own edge is only known to a pixel or so.
     if room.clearance(movement) >= 0.0 { expect whole >= needed }

@@ -21,8 +21,9 @@ pub type Shape { pub readonly center: Vector, xx: F64, yy: F64, xy: F64 }
 // The standard deviations of a star's light, along its longest and its shortest direction.
 pub data Spread { long: F64, short: F64 }
 
-// The outermost columns and rows that a star lights by itself.
-pub data Outline { left: F64, right: F64, top: F64, bottom: F64 }
+// The outermost columns and rows that a star lights by itself. It's small, since a frame can have a
+// great many stars.
+pub data Outline { left: u16, right: u16, top: u16, bottom: u16 }
 
 pub fn Shape.new(samples: [Sample]) -> Shape {
   center =
@@ -68,8 +69,10 @@ pub fn Outline.new(pixels: [Pixel], samples: [Sample]) -> Outline {
     bottom = max(bottom, place.y)
   }
 
-  Outline { left, right, top, bottom }
+  Outline { left: line_at(left), right: line_at(right), top: line_at(top), bottom: line_at(bottom) }
 }
+
+fn line_at(position: F64) -> u16 { u16(position.round().to_int_clamped(0, frame.max_side)) }
 
 fn core_of(samples: [Sample]) -> Shape {
   var floor = 0.0

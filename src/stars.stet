@@ -24,8 +24,12 @@ pub data Star {
   noise: F64,  // what the sky's noise adds to `flux`, as a standard deviation
   spread: Spread,
   outline: Outline,
-  // whether that reaches the frame's edge, so that it seems further in than it is
-  is_cut_off: Bool,
+}
+
+// A star that runs over the frame's edge seems further in than it is.
+pub fn Star.is_cut_off(self, image: Frame) -> Bool {
+  Outline { left, right, top, bottom } = @outline
+  is_at_edge(image, Pixel { x: left, y: top }) or is_at_edge(image, Pixel { x: right, y: bottom })
 }
 
 // The star has several pixels, and each of them has at least four bright neighbors.
@@ -139,23 +143,10 @@ fn measure(image: Frame, background: Sky, take hill: Hill, at_edge: [Pixel]) -> 
   form = Shape(samples)
   (center, spread) = (form.center, form.spread())
   outline = Outline(hill.pixels + at_edge, samples)
-  is_cut_off = not (0.0 < outline.left
-    and outline.right < F64(image.width - 1)
-    and 0.0 < outline.top
-    and outline.bottom < F64(image.height - 1))
 
   // A bell-shaped star has the same share of its light beyond the foot as of its height below it.
   flux /= 1.0 - F64(hill.foot) / F64(hill.top)
-  Star {
-    center,
-    pixels: hill.pixels,
-    flux,
-    peak,
-    noise: variance.sqrt(),
-    spread,
-    outline,
-    is_cut_off,
-  }
+  Star { center, pixels: hill.pixels, flux, peak, noise: variance.sqrt(), spread, outline }
 }
 
 // A pixel's light above the sky. If the pixel is hot, its neighbors stand in for it. They're those

@@ -48,7 +48,8 @@ test "a hot pixel on a star doesn't pull its center" {
 test "a star that's cut off by an edge is marked" {
   var scene = Canvas()
   scene.add_star(each(Vector(1.0, 30.0), Vector(94.0, 30.0), Vector(40.0, 1.0), Vector(95.0, 63.0)))
-  expect find(scene.expose()).map(star => star.is_cut_off) == [true]
+  image = scene.expose()
+  expect find(image).map(star => star.is_cut_off(image)) == [true]
 }
 
 test "a black or a dazzled frame has no stars" {
