@@ -17,9 +17,10 @@ These are our decisions until the owner says otherwise.
 6. The telescope follows real drift, and doesn't chase the shimmer of the air.
 7. Once it has halted, no motor moves until I send CALIBRATE or SETUP.
 8. Trial steps are like any others: whole, within the limit, and never ordered when too few stars agree.
-9. A dither is ordered once, and is never mistaken for drift or for a faulty motor.
+9. A dither is ordered once, and is never mistaken for drift or for a faulty motor. README.md gives the
+   limits of that: just after a cloud, and with frequent dithers in a fast drift.
 10. Good motors aren't halted for a single knock while guiding, even if it shows over two frames, or for
-    a drift well within the limit under broken cloud.
+    a drift well within the limit under broken cloud. The exception is an early knock in a fast drift.
 11. A guide star that's whole doesn't lose its vote to the edge, and a dither is refused unless it
     leaves enough of them whole or is `DITHER 0,0`.
 
@@ -35,14 +36,21 @@ These are our decisions until the owner says otherwise.
 - So a round, isolated knot of cloud or nebula that small can be chosen too. On a very quiet sensor, so
   can the top of a somewhat wider one. A wider one can vote, if it's where a guide star should be.
 - Bad pixels are judged by their shape, with no dark frame. So a solid clump of 2 by 4 or 3 by 3 passes
-  for a star. So does a hot pixel in a frame that isn't raw, but has been smoothed.
+  for a star. So does a hot pixel in a frame that isn't raw, but has been smoothed, and now and then a
+  clump of 2 by 3. If it locks onto such clumps, it says `guiding` while the real stars drift.
+- A guide star can lose its vote within about 5 pixels of a hot clump, or on a dead row or column. If a
+  dither puts it there and that leaves too few, it stays `lost`, even after `DITHER 0,0`.
+- A color camera with strong filters needs very bright stars, and may lose sharp ones. With red at 0.6 of
+  green and blue at 0.4, a star 500 times the noise isn't chosen.
 - A star that's on a warm row or column still counts. A very warm crossing can crowd a star, or pull
   on its center.
 - Noise on a faint band of two or three warm lines can get a stray vote, if the camera's black is well
-  above the sky. That's about one frame in 1,000.
+  above the sky. So can a warm line on a steep glow. Each takes about 1,000 such frames.
 - A star whose companion blends into it counts as isolated, unless it looks oval. So a companion with
   an eighth of its light goes unnoticed within about two star widths.
 - Guide stars come from the first frame that has three good ones, among its 500 brightest stars.
+- Faint guide stars count as much as bright ones. So haze that hides half of them gives `clouded`, however
+  bright the rest are.
 - A guide star is round, at least 8 pixels from the edge, and 15 times as bright as its noise.
 - It also has to stand well above the pixels 8 away from it, so a faint, soft star is passed over.
 - A star is crowded if another with a tenth of its light is within 12 pixels.
@@ -60,6 +68,9 @@ These are our decisions until the owner says otherwise.
   (The worst that we've measured is three times.) That goes by how thick the stars are around
   it, so it holds in a cluster too. It counts in a match's favor that its stars are the brightest, or
   that the first frame's other stars fit too.
+- So a few guide stars in plain view can stay `lost` after a slip, as when a dither has taken the others
+  out of the frame.
+- The field mustn't turn. Stars spread over 2048 pixels are `lost` at about 0.14 degrees, and over 512 at 0.56.
 - A large error is corrected by about half in each answer, and a small one by about a quarter.
 - When the limit applies, both motors are cut back alike, so the correction keeps its direction.
 - The drift's rate is learned for each frame and not each second, so frames should be evenly spaced.
@@ -80,6 +91,7 @@ These are our decisions until the owner says otherwise.
   long, and with a pixel of slack break the trials' bound of 20 pixels.
 - A second CALIBRATE takes SETUP's values as the description, and not the last results.
 - A dither waits for the first answer that may carry a correction, so it outlasts clouds and measuring.
+  But if CALIBRATE interrupts a limited dither, the rest is eased in like a correction.
 - The drift's rate isn't learned while a dither is being ordered, or from the two frames after that.
 - Room for a dither is judged from where all the guide stars were chosen, whichever are in sight. The
   edge is the center of the outermost pixel. A star's outline changes a little as it moves, so a dither

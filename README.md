@@ -107,8 +107,9 @@ The answer is then `clouded` or `lost`, until the telescope is moved back or get
 **`CALIBRATE`** starts measuring the motors afresh, and ends any halt. The reply is `CALIBRATING`. If no
 guide stars have been chosen, it's `ERROR no-stars` and a reason, and nothing changes.
 
-Any other line gets `ERROR bad-command`, and a server with no room says `ERROR full`. Both close the
-connection, and so does silence for 15 minutes, or for a minute in the middle of a request.
+Any other line gets `ERROR bad-command`, as does any that isn't UTF-8, even a DITHER. A server with no
+room says `ERROR full`. Both close the connection, and so does silence for 15 minutes, or for a minute
+in the middle of a request.
 
 ## Measuring and halting
 
@@ -150,7 +151,11 @@ that. On an ordinary night, starting from home, with the stars in view:
   in all, if the stars stay off. Until then it may be a fast drift. A dither that early can do the same.
   After such a knock, a reversed motor may be halted a frame or so later.
 - Later dithers seldom delay it: on about 2 nights in 100 with a large one every 10 frames and a tight
-  limit. But a reversed or overstrong motor makes the whole of a dither before it can be judged.
+  limit. But a reversed or overstrong motor makes the whole of a dither before it can be judged. That
+  can take the stars 50 pixels from home, or out of the frame, so that it says `clouded` and not `halted`.
+- A dither just after a cloud can delay a stuck motor's halt by about 200 frames, if the stars slipped.
+- Brief clouds can delay a halt too. If clouds of six frames or more keep coming, a stuck or reversed
+  motor may never be halted.
 - A motor that's far too strong is halted once it keeps swinging them over 4 pixels to both sides.
 - Steps that are up to 30% longer or shorter than described aren't halted, whether for shimmer, slack,
   a cloud of any length, a single knock of any size, or dithers. A knock in mid-exposure shows over two
@@ -164,6 +169,7 @@ apart. The weather can look like a faulty motor too:
 | A drift that outruns the limit | `limited`, and then `halted` |
 | A steady drift within the limit, there from the lock on | Guiding |
 | The same, if it keeps the stars from home for 100 clear frames | It may be `halted`. That takes a drift within about 0.1 pixels a frame of the limit, or one of 4 or more with only some movements late. So can a fast one with dithers under about 20 frames apart. |
+| A fast one, such as 2 pixels a frame, with a knock in the first 30 clear frames | It may be `halted` |
 | A drift under broken cloud, if the clear frames can undo it with three fifths of the limit | Guiding, though the stars may lag |
 | A drift of about a pixel a frame or more that sets in later | It may be `halted`, with cloud or without |
 | A gust of three or more frames that takes the stars 10 pixels off | Probably `halted` |
@@ -235,6 +241,9 @@ NOTES.md says what can still pass for a star.
 
 **The rest is only tested,** on simulated frames and never yet on a real camera's:
 - that good stars are found, centered, chosen and followed.
-- recognizing the pattern, and not mistaking other stars for it
+- that a whole star keeps its vote near the edge
+- recognizing the pattern, and not mistaking other stars for it, even in a cluster
 - that corrections go the right way, bring the stars home, and pass on less than half of the shimmer
 - which note is given, and the `stars` and `shift` after it
+
+slow/clusters.py tries 1,000 clusters on the built server. `stet test` doesn't run it, and it says how to.

@@ -1,5 +1,8 @@
 # Reviews
 
+Bugs 1, 2 and 7, the crossings in bug 8 and the first known gap have since been fixed. The owner accepts
+the other findings as limits, and README.md or NOTES.md gives each of them.
+
 ## 2027-01-08, at abc965e
 
 I drove the built server with a simulated camera and mount, for about 7,000 short nights. They had random
