@@ -11,7 +11,7 @@ These are our decisions until the owner says otherwise.
 2. A motor is only ever asked for whole steps, and never more than the limit that we agreed.
 3. The telescope isn't moved when too few stars agree, as under a cloud. No star counts twice.
 4. A single bright pixel is never chosen as a guide star, and nor is a saturated or crowded star.
-   Warm rows and columns never pass for stars: their crossings aren't chosen, and have no vote.
+   Warm rows and columns never pass for stars: their crossings aren't chosen, and have no vote (but see below).
 5. The stars are brought back home, even after they've been lost, and other stars aren't mistaken for
    them. Home is where they were chosen, or where the latest accepted DITHER put them, until SETUP.
 6. The telescope follows real drift, and doesn't chase the shimmer of the air.
@@ -45,7 +45,7 @@ These are our decisions until the owner says otherwise.
 - A star that's on a warm row or column still counts. A very warm crossing can crowd a star, or pull
   on its center.
 - Noise on a faint band of two or three warm lines can get a stray vote, if the camera's black is well
-  above the sky. So can a warm line on a steep glow. Each takes about 1,000 such frames.
+  above the sky. So can a warm line on a steep glow. That's a few such frames in 1,000.
 - A star whose companion blends into it counts as isolated, unless it looks oval. So a companion with
   an eighth of its light goes unnoticed within about two star widths.
 - Guide stars come from the first frame that has three good ones, among its 500 brightest stars.

@@ -132,7 +132,8 @@ brings the same stars home.
 
 - The trials move the stars at most 20 pixels, and stop short where the edge would leave too few. They
   need about 8 pixels of room to both sides, or 5 to one and plenty to the other.
-- The drift isn't corrected meanwhile, so it can still carry off stars that are close to the edge.
+- The drift isn't corrected meanwhile, so it can still carry off stars that are close to the edge. One of
+  half a pixel a frame can take them all, which leaves it `clouded` and still measuring.
 - It ends in `halted` if a motor is stuck, there's too little room, the air is too rough, or SETUP would
   refuse the results. So it does for a step that's described as over 4.75 pixels, and on about one
   night in 500 when long clouds keep interrupting.
@@ -169,7 +170,7 @@ apart. The weather can look like a faulty motor too:
 | A drift that outruns the limit | `limited`, and then `halted` |
 | A steady drift within the limit, there from the lock on | Guiding |
 | The same, if it keeps the stars from home for 100 clear frames | It may be `halted`. That takes a drift within about 0.1 pixels a frame of the limit, or one of 4 or more with only some movements late. So can a fast one with dithers under about 20 frames apart. |
-| A fast one, such as 2 pixels a frame, with a knock in the first 30 clear frames | It may be `halted` |
+| A knock while a fast drift, such as 2 pixels a frame, is still being learned | It may be `halted` |
 | A drift under broken cloud, if the clear frames can undo it with three fifths of the limit | Guiding, though the stars may lag |
 | A drift of about a pixel a frame or more that sets in later | It may be `halted`, with cloud or without |
 | A gust of three or more frames that takes the stars 10 pixels off | Probably `halted` |
