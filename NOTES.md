@@ -11,7 +11,8 @@ These are our decisions until the owner says otherwise.
 2. A motor is only ever asked for whole steps, and never more than the limit that we agreed.
 3. The telescope isn't moved when too few stars agree, as under a cloud. No star counts twice.
 4. A single bright pixel is never chosen as a guide star, and nor is a saturated or crowded star.
-   Warm rows and columns never pass for stars: their crossings aren't chosen, and have no vote (but see below).
+   Warm rows and columns never pass for stars: their crossings aren't chosen, and have no vote.
+   The rare stray votes that remain are given below.
 5. The stars are brought back home, even after they've been lost, and other stars aren't mistaken for
    them. Home is where they were chosen, or where the latest accepted DITHER put them, until SETUP.
 6. The telescope follows real drift, and doesn't chase the shimmer of the air.
@@ -68,8 +69,8 @@ These are our decisions until the owner says otherwise.
   (The worst that we've measured is three times.) That goes by how thick the stars are around
   it, so it holds in a cluster too. It counts in a match's favor that its stars are the brightest, or
   that the first frame's other stars fit too.
-- So a few guide stars in plain view can stay `lost` after a slip, as when a dither has taken the others
-  out of the frame.
+- By those odds, a few guide stars in plain view can stay `lost` after a slip, as when a dither has
+  taken the others out of the frame.
 - The field mustn't turn. Stars spread over 2048 pixels are `lost` at about 0.14 degrees, and over 512 at 0.56.
 - A large error is corrected by about half in each answer, and a small one by about a quarter.
 - When the limit applies, both motors are cut back alike, so the correction keeps its direction.

@@ -27,6 +27,7 @@ proof fn five_words(a: [u8], b: [u8], c: [u8], d: [u8], e: [u8], rest: [u8]) {
     and words[3] == d
     and words[4] == e
 
+  // Each step joins on one more word.
   parts_join(a, ' ', b)
   parts_join(a + [' '] + b, ' ', c)
   parts_join(a + [' '] + b + [' '] + c, ' ', d)
