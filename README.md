@@ -57,7 +57,8 @@ A line ends in LF or CR LF, and holds at most 256 bytes.
 
 The reply is `READY bytes=N limit=N`, with the size of a frame, or `ERROR`, a code and a reason.
 Either way the old setup, its stars, any dither and any measurements are forgotten, and any halt or
-measuring ends. So send SETUP again after each slew.
+measuring ends. So send SETUP again after each slew. It's also the only way to get new guide stars
+when the old ones stay lost.
 
 **`FRAME id bytes`** is followed by that many bytes. They're the pixels, row by row, in 16 bits each
 with the low byte first. The id is any unsigned 64-bit number. The reply is
@@ -135,8 +136,9 @@ brings the same stars home.
 - The drift isn't corrected meanwhile, so it can still carry off stars that are close to the edge. One of
   half a pixel a frame can take them all, which leaves it `clouded` and still measuring.
 - It ends in `halted` if a motor is stuck, there's too little room, the air is too rough, or SETUP would
-  refuse the results. So it does for a step that's described as over 4.75 pixels, and on about one
-  night in 500 when long clouds keep interrupting.
+  refuse the results. So it does on about one night in 500 when long clouds keep interrupting.
+- It ends in `halted` if a step is described as over 4.75 pixels long. That one step could be four times
+  as long, and with a pixel of slack take the stars more than 20 pixels.
 - A knock while it's measuring is usually seen through, but may send the trials further. One in 25 ends
   in `halted`, and one in 400 leaves a value off by more than a tenth (one in 100, in mid-exposure).
 
