@@ -171,7 +171,7 @@ apart. The weather can look like a faulty motor too:
 |-|-|
 | A drift that outruns the limit | `limited`, and then `halted` |
 | A steady drift within the limit, there from the lock on | Guiding |
-| The same, if it keeps the stars from home for 100 clear frames | It may be `halted`. That takes a drift within about 0.1 pixels a frame of the limit, or one of 4 or more with only some movements late. So can a fast one with dithers under about 20 frames apart. |
+| The same, if it keeps the stars from home for 100 clear frames | It may be `halted`. That takes a drift within about 0.1 pixels a frame of the limit, or one of 4 or more with only some movements late. So can a fast one, even of a pixel a frame, with dithers under about 20 frames apart. |
 | A knock while a fast drift, such as 2 pixels a frame, is still being learned | It may be `halted` |
 | A drift under broken cloud, if the clear frames can undo it with three fifths of the limit | Guiding, though the stars may lag |
 | A drift of about a pixel a frame or more that sets in later | It may be `halted`, with cloud or without |
@@ -219,7 +219,7 @@ where home is:
 
 It's only tested that the steps aim at that home and keep the stars there, and that a dither is ordered
 in full, just once, and isn't mistaken for drift or a fault. DITHER's replies, the 8 pixels of room
-and keeping the stars whole are only tested too. REVIEWS.md has cases where a dither goes wrong.
+and keeping the stars whole are only tested too.
 
 **Measuring is bounded.** It's proved that:
 - Each CALIBRATE leads to at most 149 answers of `calibrating`, and none of them moves both motors.
