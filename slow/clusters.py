@@ -5,8 +5,8 @@
 """
 import concurrent.futures
 
-import cluster
-from controller import server
+from helpers import cluster
+from helpers.controller import server
 
 
 def is_fooled(seed):

@@ -1,7 +1,7 @@
 #!/usr/bin/env python3
 """Dithers simulated mounts through the built server."""
-from controller import Controller, server
-from telescope import QUIET_SKY, SETUP, Telescope, expose, rng
+from helpers.controller import Controller, server
+from helpers.telescope import QUIET_SKY, SETUP, Telescope, expose, rng
 
 
 class Ordinary(Telescope):

@@ -1,7 +1,7 @@
 #!/usr/bin/env python3
 """Guides by a star that's near the frame's edge, through the built server."""
-from controller import server
-from telescope import SETUP, Telescope, expose
+from helpers.controller import server
+from helpers.telescope import SETUP, Telescope, expose
 
 INNER_STARS = [40 + 40j, 60 + 90j]
 

@@ -5,7 +5,7 @@ import random
 import socket
 import time
 
-from controller import Controller, add_star, pack, server
+from helpers.controller import Controller, add_star, pack, server
 
 SIDE = 2048
 MOTORS = "saturation=60000 ra=0.1,0 dec=0,0.1 limit=20"

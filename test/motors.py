@@ -1,7 +1,7 @@
 #!/usr/bin/env python3
 """Measures and halts simulated mounts through the built server."""
-from controller import server
-from telescope import FIELD, SETUP, Telescope, expose
+from helpers.controller import server
+from helpers.telescope import FIELD, SETUP, Telescope, expose
 
 
 def misdescribed_motors_are_measured():

@@ -4,7 +4,7 @@ import collections
 import math
 import random
 
-from controller import Controller, add_star, pack, server
+from helpers.controller import Controller, add_star, pack, server
 
 WIDTH, HEIGHT, LIMIT = 160, 120, 25
 RA, DEC = 0.08 + 0.03j, 0.02 - 0.06j  # A place or a movement is a complex number.

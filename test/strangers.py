@@ -2,9 +2,9 @@
 """Shows the built server things that it mustn't take for guide stars."""
 import array
 
-import cluster
-from controller import server
-from telescope import SIDE, Telescope, expose
+from helpers import cluster
+from helpers.controller import server
+from helpers.telescope import SIDE, Telescope, expose
 
 
 def a_cluster_does_not_stand_in_for_a_hidden_guide_star():

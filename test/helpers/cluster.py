@@ -2,8 +2,8 @@
 import array
 import random
 
-from controller import Controller
-from telescope import SETUP, paint
+from .controller import Controller
+from .telescope import SETUP, paint
 
 SIDE = 512
 GUIDE_STARS = [240 + 240j, 270 + 250j, 250 + 280j]

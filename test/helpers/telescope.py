@@ -2,7 +2,7 @@
 import array
 import random
 
-from controller import Controller
+from .controller import Controller
 
 SIDE, LIMIT, SHIMMER = 128, 50, 0.3
 SETUP = f"size={SIDE}x{SIDE} saturation=60000 ra=0.1,0 dec=0,0.1 limit={LIMIT}"

@@ -1,4 +1,4 @@
-"""What the scripts share: the built server, a controller for it, and a camera."""
+"""The built server, a controller for it, and frames of any size to send."""
 import contextlib
 import math
 import os
