@@ -1,38 +1,17 @@
 #!/usr/bin/env python3
 """Dithers simulated mounts through the built server."""
-from helpers.controller import Controller, server
-from helpers.telescope import QUIET_SKY, SETUP, Telescope, expose, rng
+from helpers.controller import Controller, Setup, server
+from helpers.telescope import PERFECT, Telescope, rng, stars_at
+
+WIDE_LIMIT = Setup(limit=500)
 
 
-class Ordinary(Telescope):
-    setup = SETUP.replace("limit=50", "limit=500")
-
-    def run(self, frames):
-        assert all(self.look() != "halted" for _ in range(frames))
-
-    def dither(self, place):
-        """Returns the steps that it leads to."""
-        assert self.say(f"DITHER {place}") == "DITHERING"
-        assert self.look() == "guiding"
-        return self.steps
-
-    def refusal(self, line):
-        word, code, _reason = self.say(line).split(" ", 2)
-        assert word == "ERROR"
-        return code
-
-
-class Perfect(Ordinary):
-    """It has no noise, shimmer, drift or slack."""
-
-    sky, shimmer = QUIET_SKY, 0
-
-    def __init__(self, **options):
-        super().__init__(drift=0, **options)
+def on_perfect_night(setup=WIDE_LIMIT, **options):
+    return Telescope(night=PERFECT, setup=setup, **options)
 
 
 def dithers_are_ordered_in_full_and_do_not_add_up():
-    scope = Perfect()
+    scope = on_perfect_night()
     assert scope.dither("3,-2") == (30, -20)
     assert scope.fields == {"stars": "6", "shift": "-3.00,2.00"}
     for _ in range(50):
@@ -47,10 +26,8 @@ def dithers_are_ordered_in_full_and_do_not_add_up():
 
 
 def a_late_dither_is_not_ordered_again():
-    class Turned(Perfect):
-        setup = Perfect.setup.replace("ra=0.1,0 dec=0,0.1", "ra=0,0.2 dec=-0.1,0")
-
-    scope = Turned(ra=0.2j, dec=-0.1)
+    turned = dict(ra=0.2j, dec=-0.1)
+    scope = on_perfect_night(Setup(limit=500, **turned), **turned)
     scope.owed.append((0, 0))
     assert scope.dither("3,-2") == (-10, -30)
     assert scope.error == 0
@@ -60,10 +37,10 @@ def a_late_dither_is_not_ordered_again():
 
 
 def bad_dithers_change_nothing():
-    fresh = Controller(Perfect.setup)
+    fresh = Controller(WIDE_LIMIT)
     assert fresh.say("DITHER 1,1").startswith("ERROR no-stars ")
     assert fresh.say("DITHER 21,0").startswith("ERROR bad-dither ")
-    scope = Perfect()
+    scope = on_perfect_night()
     for rest in "", " 1", " 1,1 now", " nan,0", " 0,-20.5":
         assert scope.refusal("DITHER" + rest) == "bad-dither"
     assert (scope.look(), scope.steps) == ("guiding", (0, 0))
@@ -71,7 +48,7 @@ def bad_dithers_change_nothing():
 
 
 def a_dither_needs_room():
-    scope = Perfect(stars=[40 + 40j, 60 + 90j, 117 + 60j])
+    scope = on_perfect_night(stars=stars_at(40 + 40j, 60 + 90j, 117 + 60j))
     assert scope.dither("-4,0") == (-40, 0)
     scope.run(10)
     assert scope.refusal("DITHER 4,0") == "no-room"
@@ -87,13 +64,14 @@ def a_dither_leaves_the_stars_whole():
         (112 + 60j, 0.1, 5, 7, -7),
         (108.5 + 60j, 0.1, 8, 10, -10),
     ]:
-        options = dict(stars=[40 + 40j, 60 + 90j, third], ra=step, dec=step * 1j, width=width)
-        scope = Perfect(**options)
+        stars = stars_at(40 + 40j, 60 + 90j, third, width=width)
+        options = dict(stars=stars, ra=step, dec=step * 1j)
+        scope = on_perfect_night(**options)
         scope.run(10)
         assert scope.say(f"DITHER {refused},0").startswith("ERROR no-room ")
         assert (scope.look(), scope.steps) == ("guiding", (0, 0))
 
-        scope = Perfect(**options)
+        scope = on_perfect_night(**options)
         scope.run(10)
         assert scope.dither(f"{accepted},0") == (10 * accepted, 0)
         assert all(scope.look() == "guiding" for _ in range(40))
@@ -101,10 +79,10 @@ def a_dither_leaves_the_stars_whole():
 
 
 def a_dither_holds_until_a_setup():
-    scope = Perfect()
+    scope = on_perfect_night()
     scope.dither("3,-2")
     scope.run(10)
-    assert all(scope.look(expose([], QUIET_SKY)) == "clouded" for _ in range(20))
+    assert all(scope.look_at_cloud() == "clouded" for _ in range(20))
     scope.error += 4
     scope.run(40)
     assert abs(scope.error - (3 - 2j)) <= 0.5
@@ -115,13 +93,13 @@ def a_dither_holds_until_a_setup():
     assert scope.calibrate(interruption) == "calibrated"
     scope.run(40)
     assert abs(scope.error - (3 - 2j)) <= 0.5
-    assert scope.say(f"SETUP {scope.setup}").startswith("READY")
+    assert scope.say(scope.setup.line()).startswith("READY")
     assert (scope.look(), scope.look(), scope.steps) == ("locked", "guiding", (0, 0))
 
 
 def a_worn_mount_is_dithered_all_night():
     for length in 0.13, 0.07:
-        scope = Ordinary(length, length * 1j, is_worn=True)
+        scope = Telescope(length, length * 1j, is_worn=True, setup=WIDE_LIMIT)
         for _ in range(40):
             x, y = rng.uniform(-10, 10), rng.uniform(-10, 10)
             scope.dither(f"{x},{y}")

@@ -5,10 +5,10 @@ import random
 import socket
 import time
 
-from helpers.controller import Controller, add_star, pack, server
+from helpers.controller import Controller, Setup, add_star, pack, server
 
 SIDE = 2048
-MOTORS = "saturation=60000 ra=0.1,0 dec=0,0.1 limit=20"
+LARGEST = Setup(SIDE, SIDE, limit=20)
 
 rng = random.Random(1)
 
@@ -40,7 +40,7 @@ def first_notes(frames):
     """Sends each frame from a telescope of its own, all at once."""
 
     def first_note(frame):
-        return Controller(f"size={SIDE}x{SIDE} {MOTORS}").ask(frame)[2]
+        return Controller(LARGEST).ask(frame)[2]
 
     with concurrent.futures.ThreadPoolExecutor(len(frames)) as pool:
         return list(pool.map(first_note, frames))
@@ -56,7 +56,7 @@ mesh = tiled(16, lambda x, y: 9001 if x < 4 or y < 5 else 1000)  # one patch of 
 pimples = tiled(96, lambda x, y: 0 if y < 17 else 60000 if x % 4 < 2 and y % 4 < 3 else 9000)
 
 with server():
-    controller = Controller(f"size={SIDE}x{SIDE} {MOTORS}")
+    controller = Controller(LARGEST)
     check(controller, "static", static, (0, 0, "too-few-stars"))
     check(controller, "spots", spots, (0, 0, "too-few-stars"))
     check(controller, "pimples", pimples, (0, 0, "too-few-stars"))
@@ -73,14 +73,14 @@ with server():
     check(controller, "crowd", crowd, (2, 0, "calibrating"))
 
     # There are more of these than there are threads to measure them, and none may go unanswered.
-    controllers = [Controller(f"size={SIDE}x{SIDE} {MOTORS}") for _ in range(24)]
+    controllers = [Controller(LARGEST) for _ in range(24)]
     for each in controllers:
         each.send(crowd)
     for each in controllers:
         assert each.receive() == (0, 0, "locked")
 
     small = scattered(256, 20)
-    controllers = [Controller(f"size=256x256 {MOTORS}") for _ in range(100)]
+    controllers = [Controller(Setup(256, 256, limit=20)) for _ in range(100)]
     for each in controllers:
         each.send(small)
         each.send(moved_down(small, 256, 9))

@@ -1,7 +1,9 @@
 #!/usr/bin/env python3
 """Measures and halts simulated mounts through the built server."""
+import dataclasses
+
 from helpers.controller import server
-from helpers.telescope import FIELD, SETUP, Telescope, expose
+from helpers.telescope import FIELD, ORDINARY, Telescope, stars_at
 
 
 def misdescribed_motors_are_measured():
@@ -15,7 +17,7 @@ def measuring_outlasts_frames_without_stars():
         scope = Telescope(0.18 + 0.24j, 0.032 - 0.024j, is_worn=True)
 
         def interruption():
-            assert all(scope.look(expose([])) == "clouded" for _ in range(blank))
+            assert all(scope.look_at_cloud() == "clouded" for _ in range(blank))
             assert all(scope.look(b"short") == "wrong-size" for _ in range(wrong))
 
         scope.check_measuring(interruption)
@@ -26,7 +28,7 @@ def a_reversed_motor_is_halted_and_then_measured():
     while scope.look() != "halted":
         assert abs(scope.error) < 25
     assert all(scope.look() == "halted" for _ in range(20))
-    assert [scope.look(expose([])), scope.look()] == ["clouded", "halted"]
+    assert [scope.look_at_cloud(), scope.look()] == ["clouded", "halted"]
     scope.check_measuring()
     scope.check_coming_home()
 
@@ -41,40 +43,41 @@ def a_motor_that_sticks_is_halted_and_cannot_be_measured():
     scope.error = 0j
     assert scope.look() == "halted"
     assert scope.calibrate() == "halted"
-    assert scope.say(f"SETUP {SETUP}").startswith("READY")
+    assert scope.say(scope.setup.line()).startswith("READY")
     assert scope.look() == "locked"
 
 
 def good_motors_are_not_halted():
     for length in 0.13, 0.07:
         scope = Telescope(length, length * 1j, is_worn=True)
-        assert all(scope.look() != "halted" for _ in range(600))
-        assert all(scope.look(expose([])) == "clouded" for _ in range(100))
+        scope.run(600)
+        assert all(scope.look_at_cloud() == "clouded" for _ in range(100))
         scope.check_coming_home()
-        assert all(scope.look() != "halted" for _ in range(600))
+        scope.run(600)
         scope.error += 15 - 10j
         scope.check_coming_home()
-        assert all(scope.look() != "halted" for _ in range(620))
+        scope.run(620)
 
 
 def trials_stop_short_of_the_edge():
-    Telescope(stars=[40 + 40j, 60 + 90j, 117 + 60j], drift=0).check_measuring()
+    no_drift = dataclasses.replace(ORDINARY, drift=0)
+    Telescope(stars=stars_at(40 + 40j, 60 + 90j, 117 + 60j), night=no_drift).check_measuring()
 
 
 def a_setup_ends_the_measuring():
     scope = Telescope()
     assert scope.say("CALIBRATE") == "CALIBRATING"
     assert all(scope.look() == "calibrating" for _ in range(5))
-    assert scope.say(f"SETUP {SETUP}") == "READY bytes=32768 limit=50"
+    assert scope.say(scope.setup.line()) == "READY bytes=32768 limit=50"
     assert [scope.look(), scope.look()] == ["locked", "guiding"]
 
 
 def a_setup_forgets_the_results():
     scope = Telescope(ra=-0.1)
     scope.check_measuring()
-    assert scope.say(f"SETUP {SETUP}").startswith("READY")
-    assert scope.ask(expose(FIELD)) == (0, 0, "locked")
-    assert scope.ask(expose([star + 1 for star in FIELD])) == (-4, 0, "guiding")
+    assert scope.say(scope.setup.line()).startswith("READY")
+    assert scope.ask(ORDINARY.expose(FIELD)) == (0, 0, "locked")
+    assert scope.ask(ORDINARY.expose(FIELD, shift=1)) == (-4, 0, "guiding")
 
 
 with server():

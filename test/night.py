@@ -4,7 +4,7 @@ import collections
 import math
 import random
 
-from helpers.controller import Controller, add_star, pack, server
+from helpers.controller import Controller, Setup, add_star, pack, server
 
 WIDTH, HEIGHT, LIMIT = 160, 120, 25
 RA, DEC = 0.08 + 0.03j, 0.02 - 0.06j  # A place or a movement is a complex number.
@@ -32,10 +32,7 @@ def expose(shift, clearness):
 
 
 with server():
-    controller = Controller(
-        f"size={WIDTH}x{HEIGHT} saturation=60000 "
-        f"ra={RA.real},{RA.imag} dec={DEC.real},{DEC.imag} limit={LIMIT}"
-    )
+    controller = Controller(Setup(WIDTH, HEIGHT, RA, DEC, LIMIT))
     assert controller.ask(expose(0, 0)) == (0, 0, "too-few-stars")
     assert controller.ask(expose(0, 1)) == (0, 0, "locked")
 

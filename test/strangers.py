@@ -4,7 +4,7 @@ import array
 
 from helpers import cluster
 from helpers.controller import server
-from helpers.telescope import SIDE, Telescope, expose
+from helpers.telescope import SIDE, Telescope
 
 
 def a_cluster_does_not_stand_in_for_a_hidden_guide_star():
@@ -31,7 +31,7 @@ class Striped(Telescope):
 
     def lock(self):
         for _ in range(30):
-            assert self.ask(expose([])) == (0, 0, "too-few-stars"), self.warmth
+            assert self.ask(self.night.expose([])) == (0, 0, "too-few-stars"), self.warmth
         super().lock()
 
 

@@ -2,8 +2,8 @@
 import array
 import random
 
-from .controller import Controller
-from .telescope import SETUP, paint
+from .controller import Controller, Setup
+from .telescope import Star
 
 SIDE = 512
 GUIDE_STARS = [240 + 240j, 270 + 250j, 250 + 280j]
@@ -22,13 +22,13 @@ def expose(bright, faint):
     pixels = array.array("H", [1000]) * (SIDE * SIDE)
     for places, peak in (bright, 20000), (faint, 1000):
         for place in places:
-            paint(pixels, SIDE, place, peak)
+            Star(place, peak).paint(pixels, SIDE)
     return pixels.tobytes()
 
 
 def guide(seed):
     """Sends frames 0 to 3. Returns the controller, a clear frame, and one with a star hidden."""
-    controller = Controller(SETUP.replace("128x128", f"{SIDE}x{SIDE}"))
+    controller = Controller(Setup(SIDE, SIDE))
     assert controller.ask(expose(GUIDE_STARS, [])) == (0, 0, "locked")
     clear = expose(GUIDE_STARS, members(seed))
     for _ in range(3):

@@ -1,5 +1,6 @@
 """The built server, a controller for it, and frames of any size to send."""
 import contextlib
+import dataclasses
 import math
 import os
 import socket
@@ -22,11 +23,28 @@ def server(**settings):
             process.kill()
 
 
+@dataclasses.dataclass(frozen=True)
+class Setup:
+    """What a SETUP line says. A motor's step, like any place or movement, is a complex number."""
+
+    width: int = 128
+    height: int = 128
+    ra: complex = 0.1
+    dec: complex = 0.1j
+    limit: int = 50
+
+    def line(self):
+        ra, dec = (f"{step.real:g},{step.imag:g}" for step in (self.ra, self.dec))
+        size = f"{self.width}x{self.height}"
+        return f"SETUP size={size} saturation=60000 ra={ra} dec={dec} limit={self.limit}"
+
+
 class Controller:
-    def __init__(self, setup):
+    def __init__(self, setup=None):
         self.socket = socket.create_connection(("127.0.0.1", PORT), timeout=60)
         self.replies = self.socket.makefile()
-        assert self.say(f"SETUP {setup}").startswith("READY")
+        if setup:
+            assert self.say(setup.line()).startswith("READY")
         self.sent = self.answered = 0
 
     def say(self, line):

@@ -1,35 +1,58 @@
 """A simulated mount and camera, which obey the built server."""
 import array
+import dataclasses
 import random
 
-from .controller import Controller
+from .controller import Controller, Setup
 
-SIDE, LIMIT, SHIMMER = 128, 50, 0.3
-SETUP = f"size={SIDE}x{SIDE} saturation=60000 ra=0.1,0 dec=0,0.1 limit={LIMIT}"
-FIELD = [32 + 34j, 63 + 31j, 94 + 45j, 38 + 71j, 68 + 62j, 85 + 95j]  # as complex numbers
+SIDE = 128
 
 rng = random.Random(1)
-SKY = array.array("H", (round(rng.gauss(1000, 10)) for _ in range(2 * SIDE * SIDE)))
-QUIET_SKY = array.array("H", [1000] * len(SKY))
 
 
-def paint(pixels, side, place, peak=20000, width=3):
-    """Adds a star that's `width` pixels wide at half its height."""
-    column, row, reach = int(place.real), int(place.imag), int(2.5 * width)
-    for y in range(max(row - reach, 0), min(row + reach + 1, side)):
-        for x in range(max(column - reach, 0), min(column + reach + 1, side)):
-            away = abs(complex(x, y) - place) / (width / 2)
-            pixels[y * side + x] += int(peak * 0.5 ** away**2)
+@dataclasses.dataclass(frozen=True)
+class Star:
+    """A Gaussian spot that's `width` pixels wide at half its height."""
+
+    place: complex
+    peak: int = 20000
+    width: float = 3
+
+    def paint(self, pixels, side, shift=0):
+        place = self.place + shift
+        column, row, reach = int(place.real), int(place.imag), int(2.5 * self.width)
+        for y in range(max(row - reach, 0), min(row + reach + 1, side)):
+            for x in range(max(column - reach, 0), min(column + reach + 1, side)):
+                away = abs(complex(x, y) - place) / (self.width / 2)
+                pixels[y * side + x] += int(self.peak * 0.5 ** away**2)
 
 
-def expose(places, sky=SKY, width=3, faint=()):
-    start = rng.randrange(SIDE * SIDE)
-    pixels = sky[start : start + SIDE * SIDE]
-    for place in places:
-        paint(pixels, SIDE, place, width=width)
-    for place in faint:
-        paint(pixels, SIDE, place, peak=700, width=width)
-    return pixels.tobytes()
+def stars_at(*places, width=3):
+    return [Star(place, width=width) for place in places]
+
+
+FIELD = stars_at(32 + 34j, 63 + 31j, 94 + 45j, 38 + 71j, 68 + 62j, 85 + 95j)
+
+
+@dataclasses.dataclass(frozen=True)
+class Night:
+    """Each frame's background is cut from `sky`, which is two frames long."""
+
+    sky: array.array
+    shimmer: float
+    drift: complex
+
+    def expose(self, stars, shift=0):
+        start = rng.randrange(SIDE * SIDE)
+        pixels = self.sky[start : start + SIDE * SIDE]
+        for star in stars:
+            star.paint(pixels, SIDE, shift)
+        return pixels.tobytes()
+
+
+NOISY_SKY = array.array("H", (round(rng.gauss(1000, 10)) for _ in range(2 * SIDE * SIDE)))
+ORDINARY = Night(NOISY_SKY, shimmer=0.3, drift=0.04 + 0.03j)
+PERFECT = Night(array.array("H", [1000] * len(NOISY_SKY)), shimmer=0, drift=0)
 
 
 class Motor:
@@ -44,32 +67,27 @@ class Motor:
 
 
 class Telescope(Controller):
-    """A worn one has a pixel of slack, and makes each movement a frame late."""
+    """`ra` and `dec` are its real steps, whatever the setup says. A worn one has a pixel of slack,
+    and makes each movement a frame late."""
 
-    setup, sky, shimmer = SETUP, SKY, SHIMMER
-
-    def __init__(self, ra=0.1, dec=0.1j, is_worn=False, stars=FIELD, drift=0.04 + 0.03j, width=3):
-        super().__init__(self.setup)
-        self.limit = int(self.setup.split("limit=")[1])
+    def __init__(self, ra=0.1, dec=0.1j, is_worn=False, stars=FIELD, night=ORDINARY, setup=Setup()):
+        super().__init__(setup)
         self.ra, self.dec = Motor(ra, int(is_worn)), Motor(dec, int(is_worn))
-        self.stars, self.drift, self.width = stars, drift, width
+        self.stars, self.night, self.setup = stars, night, setup
         self.owed = [(0, 0)] if is_worn else []
         self.error = self.driven = 0j
         self.lock()
 
     def lock(self):
-        assert self.ask(self.expose(0)) == (0, 0, "locked")
-
-    def expose(self, shift):
-        return expose([star + shift for star in self.stars], self.sky, self.width)
+        assert self.ask(self.night.expose(self.stars)) == (0, 0, "locked")
 
     def look(self, frame=None):
         """Sends the stars, or else the given frame, and obeys the answer. Returns its note."""
-        self.error += self.drift
-        shift = self.error + complex(rng.gauss(0, self.shimmer), rng.gauss(0, self.shimmer))
-        *steps, note = self.ask(frame or self.expose(shift))
+        self.error += self.night.drift
+        shimmer = complex(rng.gauss(0, self.night.shimmer), rng.gauss(0, self.night.shimmer))
+        *steps, note = self.ask(frame or self.night.expose(self.stars, self.error + shimmer))
         self.steps = tuple(steps)
-        assert max(map(abs, steps)) <= self.limit
+        assert max(map(abs, steps)) <= self.setup.limit
         if note not in ("guiding", "recovered", "limited"):
             assert 0 in steps if note == "calibrating" else steps == [0, 0], (note, steps)
         if note in ("calibrating", "halted"):
@@ -79,6 +97,24 @@ class Telescope(Controller):
         self.error += movement
         self.driven += movement
         return note
+
+    def look_at_cloud(self):
+        return self.look(self.night.expose([]))
+
+    def run(self, frames):
+        assert all(self.look() != "halted" for _ in range(frames))
+
+    def dither(self, place):
+        """Returns the steps that it leads to."""
+        assert self.say(f"DITHER {place}") == "DITHERING"
+        assert self.look() == "guiding"
+        return self.steps
+
+    def refusal(self, line):
+        """Returns the code of the error that the line gets."""
+        word, code, _reason = self.say(line).split(" ", 2)
+        assert word == "ERROR"
+        return code
 
     def calibrate(self, interruption=lambda: None):
         """Returns the note that ends the measuring. The interruption follows the tenth answer."""
@@ -98,7 +134,8 @@ class Telescope(Controller):
         ra, dec = self.fields["ra"], self.fields["dec"]
         for text, motor in (ra, self.ra), (dec, self.dec):
             assert abs(complex(*map(float, text.split(","))) - motor.step) <= abs(motor.step) / 10
-        Controller(SETUP.replace("ra=0.1,0 dec=0,0.1", f"ra={ra} dec={dec}"))
+        as_printed = f"SETUP size=128x128 saturation=60000 ra={ra} dec={dec} limit=50"
+        assert Controller().say(as_printed).startswith("READY")
 
     def check_coming_home(self):
         notes = [self.look() for _ in range(40)]
