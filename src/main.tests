@@ -122,6 +122,35 @@ test "a line that isn't a command closes the connection" with scenarios {
   })
 }
 
+test "a dither that isn't UTF-8 closes the connection" with scenarios {
+  with_server(() => {
+    var line = concat(["DITHER 1,1"])
+    line.extend([0xA0, '\n'])
+    reply = write_bytes("a", line, 1s)
+    expect reply.bytes() == "ERROR bad-command\n"
+    expect reply.is_closed()
+  })
+}
+
+test "a line may hold 256 bytes, not counting its ending" with scenarios {
+  with_server(() => {
+    for i, ending in ["\n", "\r\n"] {
+      expect send("full{i}", "FRAME 7 0".pad_end(256) + ending) == "NUDGE 7 0 0 no-setup\n"
+      expect send("over{i}", "FRAME 7 0".pad_end(257) + ending) == "ERROR bad-command\n"
+    }
+  })
+}
+
+test "a frame's id may be any unsigned 64-bit number, and no larger" with scenarios {
+  with_server(() => {
+    expect send("a", "FRAME 18446744073709551615 0\n")
+      == "NUDGE 18446744073709551615 0 0 no-setup\n"
+    reply = write_bytes("a", "FRAME 18446744073709551616 0\n", 1s)
+    expect reply.bytes() == "ERROR bad-command\n"
+    expect reply.is_closed()
+  })
+}
+
 test "a shutdown doesn't wait for an idle controller" with scenarios {
   with_server(() => {
     expect send("a", setup) == ready

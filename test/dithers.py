@@ -1,7 +1,7 @@
 #!/usr/bin/env python3
 """Dithers simulated mounts through the built server."""
 from helpers.controller import Controller, Setup, server
-from helpers.telescope import PERFECT, Telescope, rng, stars_at
+from helpers.telescope import FIELD, PERFECT, Telescope, rng, stars_at
 
 WIDE_LIMIT = Setup(limit=500)
 
@@ -97,6 +97,49 @@ def a_dither_holds_until_a_setup():
     assert (scope.look(), scope.look(), scope.steps) == ("locked", "guiding", (0, 0))
 
 
+def two_dithers_with_no_frame_between_go_further_than_one():
+    scope = on_perfect_night(stars=stars_at(40 + 40j, 60 + 90j, 99 + 60j))
+    refusal = "ERROR no-room too few guide stars would be sure to stay whole"
+    assert scope.say("DITHER 18,0") == refusal
+    assert [scope.say("DITHER 14,0"), scope.say("DITHER 18,0")] == ["DITHERING", "DITHERING"]
+    scope.look()
+    assert scope.answer == "NUDGE 1 180 0 guiding stars=3 shift=-18.00,0.00"
+
+
+def a_dither_during_a_halt_is_ordered_after_measuring():
+    scope = on_perfect_night(dec=-0.1j)
+    scope.error += 2j
+    scope.run(5)
+    assert scope.look() == "halted"
+    assert scope.say("DITHER 3,-2") == "DITHERING"
+    for _ in range(2):
+        assert (scope.look(), scope.steps) == ("halted", (0, 0))
+    assert scope.calibrate() == "calibrated"
+    assert all(scope.look() == "guiding" for _ in range(40))
+    assert abs(scope.error - (3 - 2j)) <= 0.5
+
+
+def a_dither_back_waits_until_enough_stars_agree():
+    scope = on_perfect_night()
+    assert scope.say("DITHER 3,-2") == "DITHERING"
+    scope.run(10)
+    assert scope.say("DITHER 0,0") == "DITHERING"
+    scope.look(PERFECT.expose(FIELD[:3], scope.error))
+    assert scope.answer == "NUDGE 11 0 0 clouded"
+    scope.look(PERFECT.expose(FIELD[:4], scope.error))
+    assert scope.answer == "NUDGE 12 -30 20 recovered stars=4 shift=3.00,-2.00"
+
+
+def the_rest_of_a_limited_dither_is_eased_in_after_measuring():
+    scope = on_perfect_night(Setup(limit=50))
+    scope.run(10)
+    assert scope.say("DITHER 20,0") == "DITHERING"
+    scope.look()
+    assert scope.answer == "NUDGE 11 50 0 limited stars=6 shift=-20.00,0.00"
+    assert scope.calibrate() == "calibrated"
+    assert scope.next_steps(5) == [(50, 0), (50, 0), (28, 0), (10, 0), (5, 0)]
+
+
 def a_worn_mount_is_dithered_all_night():
     for length in 0.13, 0.07:
         scope = Telescope(length, length * 1j, is_worn=True, setup=WIDE_LIMIT)
@@ -115,3 +158,7 @@ with server():
     a_dither_leaves_the_stars_whole()
     a_dither_holds_until_a_setup()
     a_worn_mount_is_dithered_all_night()
+    two_dithers_with_no_frame_between_go_further_than_one()
+    a_dither_during_a_halt_is_ordered_after_measuring()
+    a_dither_back_waits_until_enough_stars_agree()
+    the_rest_of_a_limited_dither_is_eased_in_after_measuring()

@@ -2,8 +2,8 @@
 """Measures and halts simulated mounts through the built server."""
 import dataclasses
 
-from helpers.controller import server
-from helpers.telescope import FIELD, ORDINARY, Telescope, stars_at
+from helpers.controller import Setup, server
+from helpers.telescope import FIELD, ORDINARY, PERFECT, Telescope, stars_at
 
 
 def misdescribed_motors_are_measured():
@@ -80,6 +80,16 @@ def a_setup_forgets_the_results():
     assert scope.ask(ORDINARY.expose(FIELD, shift=1)) == (-4, 0, "guiding")
 
 
+def measuring_again_starts_from_the_setup():
+    scope = Telescope(0.2, 0.2j, night=PERFECT, setup=Setup(limit=500))
+    for _ in range(2):
+        assert scope.say("CALIBRATE") == "CALIBRATING"
+        assert scope.next_steps(3) == [(0, 0), (2, 0), (2, 0)]
+        assert scope.finish_measuring() == "calibrated"
+        scope.check_results(within=0.01)
+        scope.run(20)
+
+
 with server():
     misdescribed_motors_are_measured()
     measuring_outlasts_frames_without_stars()
@@ -89,3 +99,4 @@ with server():
     trials_stop_short_of_the_edge()
     a_setup_ends_the_measuring()
     a_setup_forgets_the_results()
+    measuring_again_starts_from_the_setup()

@@ -52,14 +52,15 @@ class Controller:
         return self.replies.readline().strip()
 
     def send(self, frame):
-        self.sent += 1
         self.socket.sendall(f"FRAME {self.sent} {len(frame)}\n".encode() + frame)
+        self.sent += 1
 
     def receive(self):
-        """Returns the next answer's steps and note, and keeps the rest of it in `fields`."""
-        self.answered += 1
-        words = self.replies.readline().split()
+        """Returns the next answer's steps and note. It's kept in `answer`, and the rest in `fields`."""
+        self.answer = self.replies.readline().removesuffix("\n")
+        words = self.answer.split()
         assert words[:2] == ["NUDGE", str(self.answered)], words
+        self.answered += 1
         self.fields = dict(word.split("=") for word in words[5:])
         return int(words[2]), int(words[3]), words[4]
 

@@ -101,6 +101,14 @@ class Telescope(Controller):
     def look_at_cloud(self):
         return self.look(self.night.expose([]))
 
+    def next_steps(self, frames):
+        """Returns the steps of that many answers."""
+        steps = []
+        for _ in range(frames):
+            self.look()
+            steps.append(self.steps)
+        return steps
+
     def run(self, frames):
         assert all(self.look() != "halted" for _ in range(frames))
 
@@ -119,6 +127,9 @@ class Telescope(Controller):
     def calibrate(self, interruption=lambda: None):
         """Returns the note that ends the measuring. The interruption follows the tenth answer."""
         assert self.say("CALIBRATE") == "CALIBRATING"
+        return self.finish_measuring(interruption)
+
+    def finish_measuring(self, interruption=lambda: None):
         start = self.driven
         for count in range(1, 151):
             note = self.look()
@@ -131,11 +142,16 @@ class Telescope(Controller):
     def check_measuring(self, interruption=lambda: None):
         assert self.calibrate(interruption) == "calibrated"
         assert list(self.fields) == ["stars", "shift", "ra", "dec"]
+        self.check_results(within=0.1)
         ra, dec = self.fields["ra"], self.fields["dec"]
-        for text, motor in (ra, self.ra), (dec, self.dec):
-            assert abs(complex(*map(float, text.split(","))) - motor.step) <= abs(motor.step) / 10
         as_printed = f"SETUP size=128x128 saturation=60000 ra={ra} dec={dec} limit=50"
         assert Controller().say(as_printed).startswith("READY")
+
+    def check_results(self, within):
+        """The last answer gave each real step, to within that share of its length."""
+        for name, motor in ("ra", self.ra), ("dec", self.dec):
+            measured = complex(*map(float, self.fields[name].split(",")))
+            assert abs(measured - motor.step) <= within * abs(motor.step)
 
     def check_coming_home(self):
         notes = [self.look() for _ in range(40)]
