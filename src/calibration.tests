@@ -1,4 +1,4 @@
-import ./rig { Rig, draw }
+import ./rig { Rig, draw, motors_of, square_motors }
 import ./room { Margins }
 
 // A telescope that's being measured, from shifts in place of frames.
@@ -19,8 +19,7 @@ type Bench {
 fn Bench.new(take telescope: Rig) -> Bench {
   ra = telescope.axes[0].step.length() * 4.0.pow(draw(edit telescope.rng, -1.0, 1.0))
   dec = telescope.axes[1].step.length() * 4.0.pow(draw(edit telescope.rng, -1.0, 1.0))
-  described =
-    Motors.new(Vector(ra, 0.0), Vector(0.0, dec), telescope.limit) else panic("they were refused")
+  described = motors_of(Vector(ra, 0.0), Vector(0.0, dec), telescope.limit)
   Bench { rig: telescope, described, calibration: Calibration(described) }
 }
 
@@ -114,8 +113,7 @@ test "nor are motors that a setup couldn't have" {
   telescope.limit = 1_000_000
   telescope.axes[0].step = Vector(0.0003, 0.0)
   telescope.axes[1].step = each(Vector(0.0003, 0.00005), Vector(0.0, 0.00008))
-  described =
-    Motors.new(Vector(0.0002, 0.0), Vector(0.0, 0.0002), 1_000_000) else panic("they were refused")
+  described = square_motors(1_000_000, step: 0.0002)
   var bench = Bench { rig: telescope, described, calibration: Calibration(described) }
   bench.run()
   expect bench.progress is :failed

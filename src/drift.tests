@@ -1,7 +1,8 @@
 import random
+import ./rig { square_motors }
 
-// A telescope that moves only along x.
-data Night {
+// The track of a telescope that moves only along x.
+data Track {
   knock: F64 = 0.0,  // how far off it starts
   rate: F64 = 0.0,
   shimmer: F64 = 0.0,
@@ -11,7 +12,7 @@ data Night {
 }
 
 // How far off the telescope really is, in each of 500 frames.
-fn Night.errors(self) -> List<F64> {
+fn Track.errors(self) -> List<F64> {
   var tracked = Drift {}, rng = random.new(1), errors = List<F64>()
   var error = @knock, previous = 0.0
   for _ in 0..500 {
@@ -32,35 +33,35 @@ fn root_mean_square(errors: [F64]) -> F64 {
 }
 
 test "a steady drift is followed with no lag" {
-  errors = Night { rate: each(0.002, -0.1, 1.5) }.errors()
+  errors = Track { rate: each(0.002, -0.1, 1.5) }.errors()
   expect errors[100..].all(error => error.abs() < 0.02)
 }
 
 // Chasing every frame would shake it by the whole shimmer.
 test "shimmer shakes the telescope by less than half of itself" {
   shimmer = each(0.1, 0.4, 1.5)
-  errors = Night { shimmer, rate: 0.05 }.errors()
+  errors = Track { shimmer, rate: 0.05 }.errors()
   expect root_mean_square(errors[100..]) < 0.5 * shimmer
 }
 
 test "a knock is mostly undone in six frames, with little overshoot" {
-  errors = Night { knock: 10.0 }.errors()
+  errors = Track { knock: 10.0 }.errors()
   expect errors[6..].all(error => -0.2 < error < 0.5)
 }
 
 test "a late or badly calibrated mount still settles" {
-  night = Night {
+  track = Track {
     knock: 10.0,
     rate: 0.1,
     strength: each(0.5, 1.0, 1.5),
     is_late: each(false, true),
   }
 
-  expect night.errors()[100..].all(error => error.abs() < 0.05)
+  expect track.errors()[100..].all(error => error.abs() < 0.05)
 }
 
 test "a coarse motor doesn't hunt around a place that it can't reach" {
-  expect Night { knock: 0.3, step: 1.0 }.errors().all(error => error == 0.3)
+  expect Track { knock: 0.3, step: 1.0 }.errors().all(error => error == 0.3)
 }
 
 test "what happened out of sight isn't learned as a rate" {
@@ -87,7 +88,7 @@ test "whatever gusts and clouds came before, stars that are well off are moved t
 // A telescope in still air, which has just been asked to dither. Returns how far it has been sent,
 // after each of 60 answers.
 fn dithered(edit tracked: Drift, home: Home, limit: motors.Limit, is_late: Bool) -> List<Vector> {
-  mount = Motors.new(Vector(0.1, 0.0), Vector(0.0, 0.1), limit) else panic("they were refused")
+  mount = square_motors(limit)
   var sent = vector.zero, made = vector.zero
   List.filled_by(60, _ => {
     tracked.observe(made)
@@ -111,7 +112,7 @@ test "a dither is ordered once, as fast as the limit allows, and isn't learned a
 }
 
 test "a dither's nearest steps come on top of the usual correction" (x: i8, y: i8) {
-  mount = Motors.new(Vector(0.1, 0.0), Vector(0.0, 0.1), 500) else panic("they were refused")
+  mount = square_motors(500)
   var tracked = Drift {}
   tracked.observe(Vector(F64(x), F64(y)).times(0.07))
   var undithered = copy tracked
@@ -121,7 +122,7 @@ test "a dither's nearest steps come on top of the usual correction" (x: i8, y: i
 }
 
 test "a dither takes the place of what the limit left of the one before" {
-  mount = Motors.new(Vector(0.1, 0.0), Vector(0.0, 0.1), 50) else panic("they were refused")
+  mount = square_motors(50)
   var tracked = Drift {}
   tracked.observe(vector.zero)
   expect tracked.steer(mount, Vector(20.0, 0.0)).steps.ra == 50

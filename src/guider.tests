@@ -1,12 +1,12 @@
 import random
 import ./canvas { Backdrop, Sensor, WarmLine, field, starry }
-import ./rig { heading }
+import ./rig { heading, motors_of, square_motors }
 
 // A telescope that obeys its guider. Its camera is at an angle to its motors, and has hot pixels.
 type Telescope { guider: Guider, error: Vector = vector.zero, frames: Int = 0 }
 
 fn Telescope.new() -> Telescope {
-  mount = Motors.new(Vector(0.08, 0.06), Vector(0.03, -0.04), 20) else panic("they were refused")
+  mount = motors_of(Vector(0.08, 0.06), Vector(0.03, -0.04), 20)
   Telescope { guider: Guider(canvas.camera, mount) }
 }
 
@@ -153,8 +153,7 @@ test "any jumble of pixels, of any shape, is answered without moving" (seed: u16
 
 test "a stuck motor is answered all night, within the widest limit" {
   step = each(0.0001, 100.0)
-  mount =
-    Motors.new(Vector(step, 0.0), Vector(0.0, step), 1_000_000) else panic("they were refused")
+  mount = square_motors(1_000_000, step)
   var stuck = Guider(canvas.camera, mount)
   expect stuck.answer(starry(field).expose()).note == :locked
   adrift = starry(field, Vector(9.0, -6.0)).expose()
@@ -371,7 +370,7 @@ test "a gust that ends under a cloud isn't corrected afterward" {
 }
 
 test "misdescribed motors are halted, measured, and then bring the same stars home" {
-  mount = Motors.new(Vector(-0.1, 0.0), Vector(0.0, 0.1), 20) else panic("they were refused")
+  mount = motors_of(Vector(-0.1, 0.0), Vector(0.0, 0.1), 20)
   var telescope = Telescope { guider: Guider(canvas.camera, mount) }
   expect telescope.look().note == :locked
   telescope.knock(1.0, 0.5)
@@ -399,7 +398,7 @@ test "a dither outlasts measuring, however much of it had been ordered" {
 // Once the last star has left the frame, the rest fit just as well one star along.
 test "a row of stars is known again after a dither of its own spacing, even a late one" {
   row = List.filled_by(5, i => Vector(12.0 + 18.0 * F64(i), 30.0))
-  mount = Motors.new(Vector(0.1, 0.0), Vector(0.0, 0.1), 500) else panic("they were refused")
+  mount = square_motors(500)
   var fresh = Guider(canvas.camera, mount)
   home = Vector(18.0, each(0.0, 9.0))
   expect fresh.answer(starry(row).expose()).sighting?.agreeing == 5
@@ -415,7 +414,7 @@ test "dithers may go nearly as far as keeps enough stars whole, and none of them
   var rng = random.new(each(0..100))
   (peak, blur) = (1000.0 * 40.0.pow(rng.float()), 1.0 + 1.5 * rng.float())
   (places, needed) = each((field[..3], 3), (field[..], 4))
-  mount = Motors.new(Vector(0.1, 0.0), Vector(0.0, 0.1), 500) else panic("they were refused")
+  mount = square_motors(500)
   var fresh = Guider(canvas.camera, mount), error = vector.zero
   expect fresh.answer(starry(places, error, peak, blur).expose()).sighting?.agreeing == places.size
 

@@ -5,6 +5,16 @@ import random
 import ./motors { Limit, Motors, Steps }
 import ./vector { Vector }
 
+// Motors that a test knows to be usable.
+pub fn motors_of(ra: Vector, dec: Vector, limit: Limit) -> Motors {
+  Motors.new(ra, dec, limit) else panic("they were refused")
+}
+
+// One moves the stars along a row, and the other along a column.
+pub fn square_motors(limit: Limit, step: F64 = 0.1) -> Motors {
+  motors_of(Vector(step, 0.0), Vector(0.0, step), limit)
+}
+
 // One real motor. `turned` and `moved` are pixels along its axis, which differ by up to the slack.
 pub data Axis { step: Vector, slack: F64, turned: F64, moved: F64 = 0.0, strength: F64 = 1.0 }
 
@@ -53,9 +63,7 @@ fn draw_axis(edit rng: random.Rng, shortest: Vector) -> Axis {
 }
 
 // The motors as they are at full strength.
-pub fn Rig.description(self) -> Motors {
-  Motors.new(@axes[0].step, @axes[1].step, @limit) else panic("they were refused")
-}
+pub fn Rig.description(self) -> Motors { motors_of(@axes[0].step, @axes[1].step, @limit) }
 
 // How far the motors themselves have moved the stars.
 pub fn Rig.driven(self) -> Vector {

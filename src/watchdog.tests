@@ -22,6 +22,10 @@ fn Night.set_motors(edit self, ra: Vector, dec: Vector, limit: motors.Limit) {
   @described = @rig.description()
 }
 
+fn Night.set_square_motors(edit self, limit: motors.Limit) {
+  @set_motors(Vector(0.1, 0.0), Vector(0.0, 0.1), limit)
+}
+
 // Guides for some clear frames. Returns false as soon as it halts.
 fn Night.guide(edit self, frames: Int = 1) -> Bool {
   for _ in 0..frames {
@@ -44,6 +48,21 @@ fn Night.cloud_over(edit self, frames: Int) {
     @drift.lose_sight()
     @rig.obey(motors.still)
   }
+}
+
+// The motors are square, and are never late. An ordinary night has shimmer and a slow drift, and
+// any other has neither.
+fn plain_night(seed: Int, is_ordinary: Bool, slack: F64 = 0.0) -> Night {
+  var night = Night(seed)
+  night.set_square_motors(50)
+  (shimmer, rate) = if is_ordinary { (0.3, Vector(0.04, 0.03)) } else { (0.0, vector.zero) }
+  night.rig = Rig { ..night.rig, shimmer, rate, lateness: 0.0 }
+  for edit axis in night.rig.axes {
+    axis.slack = slack
+    axis.turned = draw(edit night.rig.rng, 0.0, slack)
+  }
+
+  night
 }
 
 test "a reversed motor is halted before the stars are 25 pixels from home" {
@@ -104,7 +123,7 @@ test "a motor that's far too strong is halted once it swings the stars about" {
   var night = Night(each(0..50))
   night.rig.axes[each(0..2)].strength = each(3.0, 4.0)
   night.rig.lateness = 1.0
-  night.set_motors(Vector(0.1, 0.0), Vector(0.0, 0.1), 50)
+  night.set_square_motors(50)
   night.rig.drifted = Vector(3.0, 3.0)
   expect not night.guide(60)
 }
@@ -122,7 +141,7 @@ test "a good motor isn't halted for hours of a fast drift, or of gear error" {
 
 test "nor for a knock, if its direction is described a few degrees off" {
   var night = Night(each(0..200))
-  night.set_motors(Vector(0.1, 0.0), Vector(0.0, 0.1), each(10, 50))
+  night.set_square_motors(each(10, 50))
   night.rig.axes[0].step = rig.heading(draw(edit night.rig.rng, -0.15, 0.15)).times(0.1)
   night.rig.axes[1].step = rig.heading(draw(edit night.rig.rng, 1.42, 1.72)).times(0.1)
   night.rig.knock(300.0 * night.rig.rng.float())
@@ -139,7 +158,7 @@ test "nor when rounding sends far stars further off for a while" {
 
 test "nor while a drift that's within the limit is being learned" {
   var night = Night(each(0..20))
-  night.set_motors(Vector(0.1, 0.0), Vector(0.0, 0.1), 50)
+  night.set_square_motors(50)
   night.rig.shimmer = each(0.1, 0.3)
   night.rig.rate = Vector(each(1.0, 1.5, 2.0, 3.0, 4.8), 0.0)
   expect night.guide(150)
@@ -148,7 +167,7 @@ test "nor while a drift that's within the limit is being learned" {
 // The motors are good, and the drift takes up to four fifths of what they can do.
 fn fast_night(seed: Int) -> Night {
   var night = Night(seed)
-  night.set_motors(Vector(0.1, 0.0), Vector(0.0, 0.1), 50)
+  night.set_square_motors(50)
   strength = draw(edit night.rig.rng, 0.7, 1.3)
   for edit axis in night.rig.axes { axis.strength = strength }
   speed = min(strength, 1.0) * 4.0 * night.rig.rng.float()
@@ -169,7 +188,7 @@ test "nor when clouds interrupt that, whichever way it drifts" {
 
 test "nor when it's so fast that the stars go 10 pixels off before they're caught" {
   var night = Night(each(0..40))
-  night.set_motors(Vector(0.1, 0.0), Vector(0.0, 0.1), 500)
+  night.set_square_motors(500)
   night.rig.axes[0].strength = each(0.7, 1.0)
   night.rig.rate = Vector(each(5.0, 20.0), 0.0)
 
@@ -180,7 +199,7 @@ test "nor when it's so fast that the stars go 10 pixels off before they're caugh
 
 test "a drift that outruns the limit is halted" {
   var night = Night(each(0..40))
-  night.set_motors(Vector(0.1, 0.0), Vector(0.0, 0.1), 20)
+  night.set_square_motors(20)
   night.rig.rate = Vector(each(2.5, 4.0), 0.0)
   expect not night.guide(30)
 }
@@ -198,7 +217,7 @@ test "a knock as guiding begins hides a stuck motor for 100 frames at most" {
 
 test "and it doesn't hide a reversed one" {
   var night = Night(each(0..100))
-  night.set_motors(Vector(0.1, 0.0), Vector(0.0, 0.1), each(10, 50))
+  night.set_square_motors(each(10, 50))
   night.rig.axes[0].strength = -1.0
   knock = each(2.0, 5.0)
   night.rig.drifted = Vector(knock, 0.0)
@@ -241,7 +260,7 @@ test "nor for dithers in a fast drift" {
 
 test "dithers don't hide a motor that's stuck, reversed or far too strong" {
   var night = Night(each(0..20))
-  night.set_motors(Vector(0.1, 0.0), Vector(0.0, 0.1), 50)
+  night.set_square_motors(50)
   night.rig.lateness = 1.0
   expect night.guide(each(0, 10, 100))
   (strength, deadline) = each((0.0, 30.0), (-1.0, 10.0), (4.0, 60.0))
@@ -257,29 +276,10 @@ test "dithers don't hide a motor that's stuck, reversed or far too strong" {
 
 test "a drift of 2 pixels a frame is followed on each of 200 nights" {
   (lateness, slack) = (each(0, 1), each(0, 1))
-  var night = Night(4 * each(0..50) + 2 * lateness + slack)
-  night.set_motors(Vector(0.1, 0.0), Vector(0.0, 0.1), 50)
-  night.rig = Rig { ..night.rig, shimmer: 0.3, rate: Vector(2.0, 0.0), lateness: F64(lateness) }
-  for edit axis in night.rig.axes {
-    axis.slack = F64(slack)
-    axis.turned = draw(edit night.rig.rng, 0.0, axis.slack)
-  }
-
+  var night = plain_night(4 * each(0..50) + 2 * lateness + slack, true, F64(slack))
+  night.rig.rate = Vector(2.0, 0.0)
+  night.rig.lateness = F64(lateness)
   expect night.guide(60)
-}
-
-// The night of the tickets' cases. An ordinary one has shimmer and a slow drift.
-fn plain_night(seed: Int, is_ordinary: Bool, slack: F64 = 0.0) -> Night {
-  var night = Night(seed)
-  night.set_motors(Vector(0.1, 0.0), Vector(0.0, 0.1), 50)
-  (shimmer, rate) = if is_ordinary { (0.3, Vector(0.04, 0.03)) } else { (0.0, vector.zero) }
-  night.rig = Rig { ..night.rig, shimmer, rate, lateness: 0.0 }
-  for edit axis in night.rig.axes {
-    axis.slack = slack
-    axis.turned = draw(edit night.rig.rng, 0.0, slack)
-  }
-
-  night
 }
 
 test "a steady drift isn't halted when every second or fourth frame is clouded" {
@@ -407,7 +407,7 @@ test "good motors aren't halted for a knock of any size, however two frames shar
 
 test "the swings of a motor that's far too strong don't pass for knocks" {
   var night = plain_night(each(0..100), true)
-  night.set_motors(Vector(0.1, 0.0), Vector(0.0, 0.1), 500)
+  night.set_square_motors(500)
   night.rig.lateness = 1.0
   night.rig.axes[1].strength = each(3.0, 4.0)
   night.rig.drifted = Vector(3.0, 3.0)
