@@ -74,7 +74,7 @@ test "any motors are measured to a tenth, within 150 frames and 20 pixels" {
   bench.expect_success()
 }
 
-test "a cloud may come at any point, while the drift goes on" {
+test "a cloud may come at any point of the measuring, while the drift goes on" {
   var bench = Bench(Rig(each(0..100)))
   bench.run(bench.rig.rng.below(100))
   bench.cloud_over(each(3, 60, 1000))
@@ -108,7 +108,7 @@ test "a stuck motor isn't measured, however the stars drift" {
   if is_ordinary { expect bench.farthest <= 20.0 }
 }
 
-test "nor are motors that a setup couldn't have" {
+test "motors that a setup couldn't have aren't measured" {
   var telescope = Rig(each(0..20))
   telescope.limit = 1_000_000
   telescope.axes[0].step = Vector(0.0003, 0.0)
@@ -119,7 +119,7 @@ test "nor are motors that a setup couldn't have" {
   expect bench.progress is :failed
 }
 
-test "they're measured when most frames are clouded" {
+test "motors are measured when most frames are clouded" {
   var bench = Bench(Rig(each(0..50)))
   gap = each(1, 3)
   for _ in 0..150 {
@@ -130,7 +130,7 @@ test "they're measured when most frames are clouded" {
   bench.expect_success()
 }
 
-test "a knock may cost the result, but doesn't make it wrong" {
+test "a knock may cost the measuring its result, but doesn't make it wrong" {
   var bench = Bench(Rig(each(0..200)))
   bench.run(bench.rig.rng.below(100))
   bench.rig.knock(5.0 + 15.0 * bench.rig.rng.float())

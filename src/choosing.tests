@@ -120,7 +120,7 @@ test "a warm pixel on a wisp of cloud isn't chosen" {
   }
 }
 
-test "nor is it on a sensor so quiet that the wisp stands out" {
+test "a warm pixel on a wisp isn't chosen on a sensor so quiet that the wisp stands out" {
   var scene = Canvas()
   for i in 0..16 { scene.add_pixel(47 + i % 4, 29 + i / 4, 4.0) }
   scene.add_pixel(48, 30, F64(each(14..30)))

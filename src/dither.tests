@@ -36,7 +36,7 @@ test "the overshoot is measured from the present home, and going back to 0,0 nee
   expect keeps_whole(space, Vector(present, 0.0), Vector(home, 0.0)) == is_accepted
 }
 
-test "enough stars have to be whole at the new home too" {
+test "a dither has to leave enough stars whole at the new home, and not only beyond it" {
   space = room_for([(50.0, 2.0), (50.0, 50.0), (50.0, 50.0)])
   expect not keeps_whole(space, Vector(10.0, 0.0), Vector(3.0, 0.0))
 }

@@ -115,7 +115,7 @@ test "a star that's whole keeps its vote, whatever faint light joins it to the e
   expect has_voter_at(place, scene.expose(rng.below(1000)))
 }
 
-test "one that the edge cuts off has none, even if it's drawn out toward it" {
+test "a star that the edge cuts off has no vote, even if it's drawn out toward it" {
   var rng = random.new(each(0..100)), scene = starry([])
   (peak, blur) = (300.0 * 100.0.pow(rng.float()), 0.8 + 2.0 * rng.float())
   tip = near_any_edge(2.0 * blur * rng.float())

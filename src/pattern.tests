@@ -24,7 +24,7 @@ test "the pattern is found at any shift, in any order, among strangers" (x: i8, 
   expect sighting.shift.distance_to(shift) < 1e-9
 }
 
-test "it takes three stars, and more than half of them" {
+test "a match takes three guide stars, and more than half of them" {
   (guide_stars, needed) = each((3, 3), (4, 3), (5, 3), (6, 4))
   visible = each(0..=guide_stars)
   sighting = look_for(field[..guide_stars], shifted(field[..visible], Vector(each(1.0, 9.0), 2.0)))
@@ -100,7 +100,7 @@ fn bunched(bunching: Bunching, count: Size, width: F64, edit rng: random.Rng) ->
 }
 
 // The worst is the three in a thousand that NOTES.md gives.
-test "the odds hold however those stars are bunched" {
+test "unrelated stars seldom match three guide stars, however they're bunched" {
   bunching = each(Bunching.all)
   (count, width) = each((10, 40.0), (25, 80.0), (60, 50.0), (60, 150.0))
   (guide_stars, others) = each((3, 0), (3, 24), (5, 0))
@@ -137,7 +137,7 @@ test "one star can't vote for several guide stars" {
   expect look_for(huddle[..2] + [field[0]], [huddle[0], field[0]]) is none
 }
 
-test "nor can several stars make one guide star count twice" {
+test "several stars can't make one guide star count twice" {
   expect look_for(field[..3], field[..2] + shifted(field[..2], Vector(0.5, 0.0))) is none
 }
 

@@ -25,7 +25,7 @@ test "hot pixels aren't stars" (seed: u8, heat: u16) {
   expect find(scene.expose(seed)).is_empty()
 }
 
-test "nor is a clump of them, a bad column or a cosmic ray's track" {
+test "a clump of hot pixels, a bad column and a cosmic ray's track aren't stars" {
   var scene = Canvas()
   for i in 0..4 { scene.add_pixel(10 + i % 2, 10 + i / 2, 30000.0) }
   for i in 5..55 {

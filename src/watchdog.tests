@@ -78,7 +78,7 @@ test "a reversed motor is halted before the stars are 25 pixels from home" {
   expect night.rig.error().length() < 25.0
 }
 
-test "so it is when the stars are only seen in glimpses" {
+test "a reversed motor is halted within 25 pixels when the stars are only seen in glimpses" {
   var night = Night(each(0..100))
   night.rig.axes[1].strength = -1.0
   gap = each(1, 4)
@@ -109,7 +109,7 @@ test "a stuck motor is halted within 30 frames of being 3 pixels off" {
   }
 }
 
-test "so it is when a knock puts the stars there, and the drift then brings them back" {
+test "a stuck motor is halted within 30 frames of a knock, even if the drift brings the stars back" {
   var night = Night(each(0..200))
   along = night.rig.axes[1].step.times(1.0 / night.rig.axes[1].step.length())
   night.rig.rate = along.times(each(-0.05, 0.0))
@@ -139,7 +139,7 @@ test "a good motor isn't halted for hours of a fast drift, or of gear error" {
   }
 }
 
-test "nor for a knock, if its direction is described a few degrees off" {
+test "a good motor isn't halted for a knock, if its direction is described a few degrees off" {
   var night = Night(each(0..200))
   night.set_square_motors(each(10, 50))
   night.rig.axes[0].step = rig.heading(draw(edit night.rig.rng, -0.15, 0.15)).times(0.1)
@@ -149,14 +149,14 @@ test "nor for a knock, if its direction is described a few degrees off" {
 }
 
 // The coarse motor's share of a limited answer rounds to nothing, so the other leads them outward.
-test "nor when rounding sends far stars further off for a while" {
+test "good motors aren't halted when rounding sends far stars further off for a while" {
   var night = Night(each(0..100))
   night.set_motors(Vector(4.0, 0.0), rig.heading(0.36), 1)
   night.rig.knock(500.0)
   expect night.guide(60)
 }
 
-test "nor while a drift that's within the limit is being learned" {
+test "good motors aren't halted while a drift that's within the limit is being learned" {
   var night = Night(each(0..20))
   night.set_square_motors(50)
   night.rig.shimmer = each(0.1, 0.3)
@@ -175,7 +175,7 @@ fn fast_night(seed: Int) -> Night {
   night
 }
 
-test "nor when clouds interrupt that, whichever way it drifts" {
+test "good motors aren't halted when clouds interrupt the learning of a fast drift" {
   var night = fast_night(each(0..300))
   expect night.guide(night.rig.rng.below(60))
   for _ in 0..each(0, 1, 3) {
@@ -186,7 +186,7 @@ test "nor when clouds interrupt that, whichever way it drifts" {
   expect night.guide(120)
 }
 
-test "nor when it's so fast that the stars go 10 pixels off before they're caught" {
+test "good motors aren't halted for a drift that takes the stars 10 pixels off before it's learned" {
   var night = Night(each(0..40))
   night.set_square_motors(500)
   night.rig.axes[0].strength = each(0.7, 1.0)
@@ -215,7 +215,7 @@ test "a knock as guiding begins hides a stuck motor for 100 frames at most" {
   expect not night.guide(deadline)
 }
 
-test "and it doesn't hide a reversed one" {
+test "a knock as guiding begins doesn't hide a reversed motor" {
   var night = Night(each(0..100))
   night.set_square_motors(each(10, 50))
   night.rig.axes[0].strength = -1.0
@@ -248,7 +248,7 @@ test "good motors aren't halted for dithers, however large or frequent, and hold
   expect night.rig.error().distance_to(night.home) < 1.0
 }
 
-test "nor for dithers in a fast drift" {
+test "good motors aren't halted for dithers in a fast drift" {
   var night = fast_night(each(0..200))
   night.rig.rate = night.rig.rate.times(0.6)
   expect night.guide(night.rig.rng.below(8))
@@ -371,7 +371,7 @@ test "good motors aren't halted for a drift under any broken cloud, whatever els
   expect night.guide(40)
 }
 
-test "nor for one that sets in under that cloud, with gear error" {
+test "good motors aren't halted for a drift that sets in under broken cloud, with gear error" {
   sky = any_broken_cloud()
   var night = night_drifting_under(sky, each(0..40))
   rate = replace(edit night.rig.rate, vector.zero).shortened_to(0.5)
