@@ -2,15 +2,14 @@
 import ./answer { Answer, Note }
 import ./calibration { Calibration }
 import ./choosing
-import ./contrast
 import ./dither { Home, Refusal }
 import ./drift { Drift }
 import ./frame { Camera, Frame }
 import ./motors { Motors }
 import ./pattern { Pattern, Sighting }
 import ./room { Room }
-import ./stars { Star }
 import ./vector { Vector }
+import ./voting { centers_in, voters_in }
 import ./watchdog { Watchdog }
 
 type Mode = guiding(Watchdog) | calibrating(Calibration) | halted
@@ -130,19 +129,6 @@ fn Guider.lock_on(edit self, image: Frame) -> Answer {
   @room_as_chosen = Room.as_chosen(image, chosen)
   @mode = :guiding(Watchdog.from_lock(@time))
   Answer { note: :locked, sighting: Sighting { shift: vector.zero, agreeing: chosen.size } }
-}
-
-// Where the stars that may vote are.
-fn centers_in(image: Frame, saturation: u16) -> List<Vector> {
-  claim every center in result { contrast.is_several_pixels(image, center) }
-
-  voters_in(image, saturation).map(star => star.center)
-}
-
-fn voters_in(image: Frame, saturation: u16) -> List<Star> {
-  stars.find(image).filter(
-    star => not star.is_cut_off(image) and contrast.is_visible(image, star.center, saturation)
-  )
 }
 
 fn Guider.follow(edit self, image: Frame) -> Answer {
