@@ -17,10 +17,10 @@ const min_contrast = 2
 const visible_contrast = 1
 
 // The core's brightest pixel may be at most this many times as far above the ring as they are.
-const max_sharpness = 4
+const max_peak_ratio = 4
 
 // A pixel that's this many times as far above the ring as its neighbors may be leaking into them.
-const leak_sharpness = 6
+const leak_peak_ratio = 6
 
 // A star under a hot pixel has to light this much of the 5 by 5 block: the core, and half the rest.
 const min_wide_pixels = 17
@@ -78,7 +78,7 @@ fn is_only_a_leak(image: Frame, center: Vector, saturation: u16) -> Bool {
 
   // A full pixel may be any amount hotter than it reads.
   may_be_hot = peak >= saturation
-    or core.count(value => value > high + (peak - high) / leak_sharpness) < min_pixels
+    or core.count(value => value > high + (peak - high) / leak_peak_ratio) < min_pixels
   bar = high + visible_contrast * (high - low)
   may_be_hot and values_between(image, center, 0, 2).count(value => value > bar) < min_wide_pixels
 }
@@ -97,7 +97,7 @@ fn is_above_ring(image: Frame, center: Vector, contrast: u8, peak: u16) -> Bool 
 
   ring = ring_at(image, center).sorted()
   (low, high) = usual_range(ring) else return false
-  bar = high + max(contrast * (high - low), (peak - high) / max_sharpness)
+  bar = high + max(contrast * (high - low), (peak - high) / max_peak_ratio)
   core = core_at(image, center)
   spec below = ring.size - ring.size / 8
   prove ring[..below].count(other => other <= high) == below

@@ -1,7 +1,7 @@
 // Where the controller may ask for the stars to be held, between two exposures of its main camera.
 import ./choosing
 import ./frame { Camera }
-import ./motors { max_strength }
+import ./motors { max_good_strength }
 import ./pattern
 import ./room { Room }
 import ./vector { Vector }
@@ -28,6 +28,6 @@ pub fn has_room(camera: Camera, chosen: [Vector], home: Home) -> Bool {
 // Whether enough guide stars to agree would be whole at the new home, and where overlong steps
 // would take them first.
 pub fn keeps_whole(as_chosen: Room, present: Home, home: Home) -> Bool {
-  overshot = present.plus(home.minus(present).times(max_strength))
+  overshot = present.plus(home.minus(present).times(max_good_strength))
   home == vector.zero or (as_chosen.clearance(home) >= 0.0 and as_chosen.clearance(overshot) >= 0.0)
 }

@@ -10,7 +10,7 @@ const longest_step = 100.0
 const min_axis_sine = 0.342
 
 // A good motor's steps may be this many times as long as described.
-pub const max_strength = 1.3
+pub const max_good_strength = 1.3
 
 pub type Limit = Int where 1 <= it <= 1_000_000
 

@@ -5,8 +5,8 @@ import ./motors { Limit }
 import ./room { Room }
 import ./vector { Vector }
 
-// A step may be this many times as long as its description.
-const max_strength = 4.0
+// A step can be measured if it's up to this many times as long as its description.
+const max_measurable_strength = 4.0
 
 const ordinary_slack = 1.0
 
@@ -57,7 +57,7 @@ pub type Trial {
 }
 
 pub fn Trial.new(described: Vector, reach: F64) -> Trial {
-  longest_step = max_strength * described.length()
+  longest_step = max_measurable_strength * described.length()
   Trial { longest_step, reach, rough: Estimate { step: vector.zero, doubt: F64.infinity() } }
 }
 
@@ -131,7 +131,7 @@ fn Trial.take_up(edit self, from: F64, space: Room, limit: F64) -> F64 {
     if @pending == 0.0 { @stage = :turning }
   } else if @have_stars_followed() {
     @begin_sweep(space)
-  } else if taken * @longest_step > max_strength * longest_take_up {
+  } else if taken * @longest_step > max_measurable_strength * longest_take_up {
     @stage = :stuck
   } else {
     return steps

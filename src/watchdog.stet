@@ -1,6 +1,6 @@
 // Notices a motor that plainly isn't doing as it's asked. Distances are in pixels, and time is in
 // frames. A knock can look like any fault, so no verdict rests on the change that one could make.
-import ./motors { Motor, Motors, max_strength }
+import ./motors { Motor, Motors, max_good_strength }
 import ./steady { SteadyDrift }
 import ./vector { Vector }
 
@@ -181,7 +181,7 @@ fn has_climbed(readings: [Reading], knock: Knock) -> Bool {
   for i in 2..readings.size {
     // Either of the last two answers may have been carried out just now.
     asked = readings[i - 2..i].sum(reading => max(outward * reading.ordered, 0.0))
-    expected = max_strength * asked + max(outward * readings[i].drifted, 0.0)
+    expected = max_good_strength * asked + max(outward * readings[i].drifted, 0.0)
     rises.push(outward * (readings[i].offset - readings[i - 1].offset) - expected)
   }
 
@@ -212,7 +212,7 @@ fn was_overshooting(readings: [Reading]) -> Bool {
     swing = (readings[i + 1].offset - readings[i - 1].offset).abs()
     if swing > longest {
       longest = swing
-      had_overshot = leapt > max_strength * effort(readings[..i - 1])
+      had_overshot = leapt > max_good_strength * effort(readings[..i - 1])
     }
 
     move = (readings[i].offset - readings[i - 1].offset).abs()
