@@ -197,6 +197,16 @@ test "good motors aren't halted for a drift that takes the stars 10 pixels off b
   expect night.guide(150)
 }
 
+// Measuring leaves no lock to judge a steady drift from, so only the pause for learning excuses
+// this.
+test "good motors aren't taken for stuck ones while a fast drift is learned again after measuring" {
+  var night = plain_night(each(0..20), true)
+  night.watchdog = Watchdog.new()
+  night.rig.shimmer = 0.1
+  night.rig.rate = Vector(each(1.0, 1.5, 2.0), 0.0)
+  expect night.guide(150)
+}
+
 test "a drift that outruns the limit is halted" {
   var night = Night(each(0..40))
   night.set_square_motors(20)
