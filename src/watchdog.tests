@@ -1,6 +1,7 @@
 import random
 import ./dither { Home }
 import ./drift { Drift }
+import ./motors { Motor }
 import ./rig { Rig, draw }
 
 // A telescope that's guided as the guider does it, from shifts in place of frames.
