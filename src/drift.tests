@@ -68,7 +68,7 @@ test "what happened out of sight isn't learned as a rate" {
   var tracked = Drift {}
   tracked.lose_sight()
   tracked.observe(Vector(9.0, -4.0))
-  expect tracked.rate == vector.zero
+  expect tracked.rate() == vector.zero
 }
 
 test "whatever gusts and clouds came before, stars that are well off are moved toward home" {
@@ -108,7 +108,7 @@ test "a dither is ordered once, as fast as the limit allows, and isn't learned a
   }
 
   expect sent[30..].all(so_far => so_far.distance_to(home) < 0.001)
-  expect tracked.rate.length() < 1e-9
+  expect tracked.rate().length() < 1e-9
 }
 
 test "a dither's nearest steps come on top of the usual correction" (x: i8, y: i8) {

@@ -165,7 +165,7 @@ fn Guider.guide(edit self, sighting: Sighting) -> Answer {
   var tracked = @drift  // It's dropped on a halt, since the steps are then never sent.
   tracked.observe(sighting.shift)
   correction = tracked.steer(@motors, @home)
-  watch.record(@time, sighting.shift, @home, @motors.movement(correction.steps), tracked.rate)
+  watch.record(@time, sighting.shift, @home, @motors.movement(correction.steps), tracked.rate())
   if watch.sees_fault(@motors) { return @halt(sighting) }
   @drift = tracked
   note: Note = if correction.is_limited { :limited } else { usual_note }

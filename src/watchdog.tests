@@ -34,7 +34,7 @@ fn Night.guide(edit self, frames: Int = 1) -> Bool {
     shift = @rig.look()
     @drift.observe(shift)
     steps = @drift.steer(@described, @home).steps
-    @watchdog.record(@time, shift, @home, @described.movement(steps), @drift.rate)
+    @watchdog.record(@time, shift, @home, @described.movement(steps), @drift.rate())
     if @watchdog.sees_fault(@described) { return false }
     @rig.obey(steps)
   }

@@ -1,13 +1,11 @@
 // The latest clear frames, which the verdicts are based on.
+import ../clouds
 import ../motors { Motor, Motors }
 import ../vector { Vector }
 
 // How many frames are remembered. A stuck motor has to be noticed within 30.
 pub const memory = 28
 pub const quarter_size = memory / 4
-
-// After a longer gap than this, there's no telling what the motors did from what the drift did.
-const longest_gap = 6.0
 
 // Where the stars and their home were in one frame, and the movement that its answer ordered.
 pub data Look {
@@ -34,8 +32,10 @@ pub fn History.record(
   ordered: Vector,
   rate: Vector,
 ) {
-  if time - @last_seen > longest_gap { @looks.clear() }
-  hidden = if @looks.is_empty() { 0.0 } else { time - @last_seen - 1.0 }
+  // After a long cloud, there's no telling what the motors did from what the drift did.
+  missed = time - @last_seen - 1.0
+  if not clouds.is_brief(missed) { @looks.clear() }
+  hidden = if @looks.is_empty() { 0.0 } else { missed }
   @looks = @looks.last_items(memory - 1) + [Look { shift, home, ordered, rate, hidden }]
   @home = home
   @last_seen = time
