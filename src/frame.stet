@@ -34,6 +34,11 @@ pub fn Frame.at(self, x: Int, y: Int) -> Int {
   @pixels[y * @width + x]
 }
 
+// Returns none beyond the frame's edge.
+pub fn Frame.get(self, x: Int, y: Int) -> Int? {
+  if @has(x, y) { @at(x, y) } else { none }
+}
+
 // Where the pixel is in `pixels`.
 pub fn Frame.index_of(self, pixel: Pixel) -> Int {
   require @has(pixel.x, pixel.y)
