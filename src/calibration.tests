@@ -1,5 +1,5 @@
 import ./rig { Rig, draw, motors_of, square_motors }
-import ./room { Margins }
+import ./room { Leeway }
 
 // A telescope that's being measured, from shifts in place of frames.
 type Bench {
@@ -7,7 +7,7 @@ type Bench {
   described: Motors,
   calibration: Calibration,
   // where the stars are lost
-  edges: Margins = Margins { left: 99.0, right: 99.0, up: 99.0, down: 99.0 },
+  edges: Leeway = Leeway { left: 99.0, right: 99.0, up: 99.0, down: 99.0 },
   time: F64 = 0.0,
   frames: Int = 0,
   farthest: F64 = 0.0,  // that the motors have moved the stars
@@ -38,7 +38,7 @@ fn Bench.run(edit self, frames: Int = 150) {
     ]
     for gap in gaps { @nearest = min(@nearest, gap) }
     [left, right, up, down] = gaps.map(gap => gap.floor() - 1.0) else panic("there are four")
-    space = Room { margins: List.filled(3, Margins { left, right, up, down }), guide_stars: 3 }
+    space = Room { leeways: List.filled(3, Leeway { left, right, up, down }), guide_stars: 3 }
     @progress = @calibration.advance(@described, @time, shift, space)
     @rig.obey(if @progress is :trying(steps) { steps } else { motors.still })
     @farthest = max(@farthest, @rig.driven().length())
@@ -92,7 +92,7 @@ test "stars that are hemmed in on every side aren't lost" {
   var bench = Bench(Rig(each(0..100)))
   gap = each(4.0, 7.0)
   bench.rig.rate = vector.zero
-  bench.edges = Margins { left: gap, right: gap, up: gap, down: gap }
+  bench.edges = Leeway { left: gap, right: gap, up: gap, down: gap }
   bench.run()
   expect bench.nearest > 0.0
   expect bench.progress is :failed or (bench.error() is some(error) and error <= 0.1)

@@ -106,10 +106,10 @@ fn is_unsaturated(star: Star, image: Frame, saturation: u16) -> Bool {
 }
 
 fn is_well_inside(star: Star, image: Frame) -> Bool {
-  not star.is_cut_off(image) and has_margin(star.center, image.width, image.height)
+  not star.is_cut_off(image) and is_clear_of_edge(star.center, image.width, image.height)
 }
 
-pub fn has_margin(place: Vector, width: Side, height: Side) -> Bool {
+pub fn is_clear_of_edge(place: Vector, width: Side, height: Side) -> Bool {
   margin <= place.x <= F64(width - 1) - margin and margin <= place.y <= F64(height - 1) - margin
 }
 

@@ -1,9 +1,10 @@
 // Where the controller may ask for the stars to be held, between two exposures of its main camera.
 import ./choosing
-import ./frame { Camera }
+import ./frame { Camera, Frame }
 import ./motors { max_good_strength }
 import ./pattern
-import ./room { Room }
+import ./room { Leeway }
+import ./stars { Star }
 import ./vector { Vector }
 
 pub const max_offset = 20.0
@@ -15,19 +16,39 @@ pub table Refusal | reply: Str {
   bad_dither      | "ERROR bad-dither expected X,Y with each from -20 to 20"
   no_stars        | "ERROR no-stars no guide stars have been chosen"
   busy            | "ERROR busy the motors are being measured"
-  no_room         | "ERROR no-room too few guide stars would be 8 pixels from the edge"
+  near_edge       | "ERROR no-room too few guide stars would be 8 pixels from the edge"
   cut_off         | "ERROR no-room too few guide stars would be sure to stay whole"
 }
 
-// Whether enough guide stars to agree would be as far from the edge as a new one has to be.
-pub fn has_room(camera: Camera, chosen: [Vector], home: Home) -> Bool {
-  inside = chosen.count(place => choosing.has_margin(place.plus(home), camera.width, camera.height))
-  home == vector.zero or pattern.is_quorum(inside, chosen.size)
+// Where a guide star was chosen, and how far it could move from there.
+pub data Placing { center: Vector, leeway: Leeway }
+
+pub fn Placing.new(star: Star, image: Frame) -> Placing {
+  Placing { center: star.center, leeway: Leeway.as_chosen(star, image) }
 }
 
-// Whether enough guide stars to agree would be whole at the new home, and where overlong steps
-// would take them first.
-pub fn keeps_whole(as_chosen: Room, present: Home, home: Home) -> Bool {
+// Why there's no room to move home from `present` to `home`. Returns none if there is room.
+pub fn lack_of_room(camera: Camera, chosen: [Placing], present: Home, home: Home) -> Refusal? {
+  // The stars may always go back to where they were chosen.
+  if home == vector.zero { return none }
+
+  // Enough of them have to be as far from the edge as a new guide star does.
+  is_clear = are_enough(
+    chosen,
+    star => choosing.is_clear_of_edge(star.center.plus(home), camera.width, camera.height),
+  )
+  if not is_clear { return :near_edge }
+
+  // Enough have to be whole there, and also where overlong steps would take them first.
   overshot = present.plus(home.minus(present).times(max_good_strength))
-  home == vector.zero or (as_chosen.clearance(home) >= 0.0 and as_chosen.clearance(overshot) >= 0.0)
+  for shift in [home, overshot] {
+    if not are_enough(chosen, star => star.leeway.clearance(shift) >= 0.0) { return :cut_off }
+  }
+
+  none
+}
+
+// Whether enough guide stars to agree pass the test.
+fn are_enough(chosen: [Placing], passes: fn(Placing) -> Bool) -> Bool {
+  pattern.is_quorum(chosen.count(star => passes(star)), chosen.size)
 }

@@ -2,7 +2,7 @@
 import ./answer { Answer, Note }
 import ./calibration { Calibration }
 import ./choosing
-import ./dither { Home, Refusal }
+import ./dither { Home, Placing, Refusal }
 import ./drift { Drift }
 import ./frame { Camera, Frame }
 import ./motors { Motors }
@@ -14,22 +14,23 @@ import ./watchdog { Watchdog }
 
 type Mode = guiding(Watchdog) | calibrating(Calibration) | halted
 
+// What's known of the guide stars, from the frame that they were chosen in.
+type GuideStars { pattern: Pattern, placings: List<Placing> }
+  // There are three to twelve, and no two are close.
+  claim 3 <= @pattern.homes.size <= 12 and choosing.are_apart(@pattern.homes)
+
 pub type Guider {
   pub readonly camera: Camera,
   pub readonly motors: Motors,  // as last measured, or else as described
   described: Motors,
-  known: Pattern = Pattern {},  // empty until the guide stars have been chosen
-  room_as_chosen: Room = Room { margins: [], guide_stars: 0 },
+  known: GuideStars? = none,              // none until they have been chosen
   pub readonly home: Home = vector.zero,  // the latest accepted dither
   drift: Drift = Drift.new(),
   mode: Mode = :guiding(Watchdog.new()),
   time: F64 = 0.0,  // how many frames have come, whether or not they could be used
 }
   claim @drift.is_bounded() and @motors.limit == @described.limit
-  claim if @known.homes.is_empty() { @mode is :guiding(_) }
-  // There are three to twelve guide stars, and no two are close.
-  claim @known.homes.is_empty()
-    or (3 <= @known.homes.size <= 12 and choosing.are_apart(@known.homes))
+  claim if @known is none { @mode is :guiding(_) }
 
 pub fn Guider.new(camera: Camera, mount: Motors) -> Guider {
   Guider { camera, motors: mount, described: mount }
@@ -46,7 +47,8 @@ pub spec fn Guider.trial_frames_left(self) -> Int {
 pub spec fn Guider.has_grounds_for(self, given: Answer, image: Frame) -> Bool {
   if given.steps.ra != 0 or given.steps.dec != 0 or given.note.allows_steps() {
     given.sighting is some(sighting)
-      and sighting.is_supported(@known.homes, centers_in(image, @camera.saturation))
+      and @known is some(known)
+      and sighting.is_supported(known.pattern.homes, centers_in(image, @camera.saturation))
   } else {
     true
   }
@@ -61,13 +63,16 @@ pub fn Guider.answer(edit self, image: Frame) -> Answer {
   // The motors only change to the values that an answer reports.
   claim (result.measured is not none) == (result.note is :calibrated)
   claim identical(@motors, result.measured else old @motors)
-  claim if (old @known.homes).is_empty() and not @known.homes.is_empty() {
-    identical(@known.homes, choosing.choose(image, @camera.saturation).map(star => star.center))
+  claim if (old @known) is none and @known is some(known) {
+    identical(
+      known.pattern.homes,
+      choosing.choose(image, @camera.saturation).map(star => star.center),
+    )
   }
 
   // Once the stars are chosen, no frame changes where they're brought back to.
   claim identical(@home, old @home) and identical(result.home, @home)
-  claim if not (old @known.homes).is_empty() { identical(@known, old @known) }
+  claim if (old @known) is not none { identical(@known, old @known) }
 
   // Every correction aims there, and an answer that can't carry one doesn't use up a dither.
   spec corrects = result.note is :guiding | :recovered | :limited
@@ -88,33 +93,32 @@ pub fn Guider.answer(edit self, image: Frame) -> Answer {
   }
 
   @count_frame()
-  given = if @known.homes.is_empty() { @lock_on(image) } else { @follow(image) }
+  given = @follow_or_lock_on(image)
   Answer { ..given, home: @home }
 }
 
 // Moves home, for the next correction to take the stars there. Returns none if that's accepted.
 pub fn Guider.dither(edit self, home: Home) -> Refusal? {
   claim identical(self, if result is none { Guider { ..old self, home } } else { old self })
-  claim (result == :no_stars) == @known.homes.is_empty()
-  claim if not @known.homes.is_empty() { (result == :busy) == (@trial_frames_left() > 0) }
-  claim if home == vector.zero { result != :no_room and result != :cut_off }
+  claim (result == :no_stars) == (@known is none)
+  claim if @known is not none { (result == :busy) == (@trial_frames_left() > 0) }
+  claim if home == vector.zero { result != :near_edge and result != :cut_off }
 
-  if @known.homes.is_empty() { return :no_stars }
+  known = @known else return :no_stars
   if @mode is :calibrating(_) { return :busy }
-  if not dither.has_room(@camera, @known.homes, home) { return :no_room }
-  if not dither.keeps_whole(@room_as_chosen, @home, home) { return :cut_off }
+  if dither.lack_of_room(@camera, known.placings, @home, home) is some(reason) { return reason }
   @home = home
   none
 }
 
 // Starts measuring the motors afresh. Returns false if there are no guide stars to measure them by.
 pub fn Guider.calibrate(edit self) -> Bool {
-  claim result == not @known.homes.is_empty()
+  claim result == (@known is not none)
   claim identical(@known, old @known) and identical(@motors, old @motors)
   claim identical(@home, old @home)
   claim if result { @trial_frames_left() == 150 } else { identical(self, old self) }
 
-  if @known.homes.is_empty() { return false }
+  if @known is none { return false }
   @mode = :calibrating(Calibration(@described))
   true
 }
@@ -125,27 +129,28 @@ pub fn Guider.count_frame(edit self) { @time += 1.0 }
 fn Guider.lock_on(edit self, image: Frame) -> Answer {
   chosen = choosing.choose(image, @camera.saturation)
   if chosen.size < pattern.min_stars { return Answer { note: :too_few_stars } }
-  @known = Pattern(chosen.map(star => star.center), centers_in(image, @camera.saturation))
-  @room_as_chosen = Room.as_chosen(image, chosen)
+  @known = GuideStars {
+    pattern: Pattern(chosen.map(star => star.center), centers_in(image, @camera.saturation)),
+    placings: chosen.map(star => Placing(star, image)),
+  }
+
   @mode = :guiding(Watchdog.from_lock(@time))
   Answer { note: :locked, sighting: Sighting { shift: vector.zero, agreeing: chosen.size } }
 }
 
-fn Guider.follow(edit self, image: Frame) -> Answer {
-  proved require not @known.homes.is_empty()
-
+fn Guider.follow_or_lock_on(edit self, image: Frame) -> Answer {
+  known = @known else return @lock_on(image)
+  homes = known.pattern.homes
   voters = voters_in(image, @camera.saturation)
   seen = voters.map(star => star.center)
-  sighting = @known.recognize(seen, image.pixels.size, @drift.expected_shift()) else {
+  sighting = known.pattern.recognize(seen, image.pixels.size, @drift.expected_shift()) else {
     @drift.lose_sight()
-    return Answer {
-      note: if pattern.is_quorum(seen.size, @known.homes.size) { :lost } else { :clouded },
-    }
+    return Answer { note: if pattern.is_quorum(seen.size, homes.size) { :lost } else { :clouded } }
   }
 
   :calibrating(trials) = edit @mode else return @guide(sighting)
   @drift = Drift(sighting.shift, @drift.home)  // Whatever it had learned rested on the old motors.
-  space = Room(image, voters, @known.homes, sighting.shift)
+  space = Room(image, voters, homes, sighting.shift)
   match trials.advance(@described, @time, sighting.shift, space) {
     :trying(steps) => Answer { note: :calibrating, steps, sighting }
     :measured(mount) => {
@@ -158,7 +163,7 @@ fn Guider.follow(edit self, image: Frame) -> Answer {
 }
 
 fn Guider.guide(edit self, sighting: Sighting) -> Answer {
-  proved require sighting.shift.is_within(pattern.max_shift) and not @known.homes.is_empty()
+  proved require sighting.shift.is_within(pattern.max_shift) and @known is not none
 
   :guiding(watch) = edit @mode else return @halt(sighting)
   usual_note: Note = if @drift.is_in_sight() { :guiding } else { :recovered }
@@ -173,7 +178,7 @@ fn Guider.guide(edit self, sighting: Sighting) -> Answer {
 }
 
 fn Guider.halt(edit self, sighting: Sighting) -> Answer {
-  proved require sighting.shift.is_within(pattern.max_shift) and not @known.homes.is_empty()
+  proved require sighting.shift.is_within(pattern.max_shift) and @known is not none
 
   @mode = :halted
   @drift = Drift(sighting.shift, @drift.home)

@@ -35,7 +35,7 @@ const max_landmarks = 24
 
 // `homes` are where the guide stars were chosen. `landmarks` are where that frame's other stars
 // were. They have no vote, but they show that a match is no coincidence.
-pub data Pattern { homes: List<Vector> = [], landmarks: List<Vector> = [] }
+pub data Pattern { homes: List<Vector>, landmarks: List<Vector> = [] }
 
 // `seen` are all the stars in the frame, with the brightest first.
 pub fn Pattern.new(homes: [Vector], seen: [Vector]) -> Pattern {
