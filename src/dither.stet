@@ -12,13 +12,8 @@ pub const max_offset = 20.0
 // How many pixels home is from where the stars were chosen.
 pub type Home = Vector where it.is_within(max_offset)
 
-pub table Refusal | reply: Str {
-  bad_dither      | "ERROR bad-dither expected X,Y with each from -20 to 20"
-  no_stars        | "ERROR no-stars no guide stars have been chosen"
-  busy            | "ERROR busy the motors are being measured"
-  near_edge       | "ERROR no-room too few guide stars would be 8 pixels from the edge"
-  cut_off         | "ERROR no-room too few guide stars would be sure to stay whole"
-}
+// Why a dither is refused, in the order that the reasons are tried.
+pub type Refusal = no_stars | busy | near_edge | cut_off
 
 // Where a guide star was chosen, and how far it could move from there.
 pub data Placing { center: Vector, leeway: Leeway }

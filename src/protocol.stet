@@ -3,20 +3,14 @@ part proofs/protocol
 
 import ./answer { Answer }
 import ./calibration
-import ./dither { Home }
+import ./dither { Home, Refusal }
 import ./frame { Camera, Side }
 import ./motors { Limit, Motors, Steps }
 import ./vector { Vector }
 
 pub data Setup { camera: Camera, motors: Motors }
 
-pub table SetupError | reply: Str {
-  form               | "ERROR bad-setup expected size=WxH saturation=N ra=X,Y dec=X,Y limit=N"
-  size               | "ERROR bad-size each side must be from 16 to 2048"
-  saturation         | "ERROR bad-saturation it must be from 1 to 65535"
-  motors             | "ERROR bad-motors a step must be 0.0001 to 100 pixels, and the axes 20 degrees apart"
-  limit              | "ERROR bad-limit it must be from 1 to 1000000"
-}
+pub type SetupError = form | size | saturation | motors | limit
 
 // A frame's line is followed by `size` bytes. Its `id` is the controller's own, and is only echoed.
 pub type Request =
@@ -81,8 +75,49 @@ fn parse_home(words: [Str]) -> Home? {
 
 fn parse_limit(text: Str) -> Limit? { Limit.of(try text.to_int()) }
 
-pub fn ready_line(setup: Setup) -> Text {
-  "READY bytes={setup.camera.frame_bytes()} limit={setup.motors.limit}"
+// Everything that a controller is ever told.
+pub type Reply =
+  | ready(Setup)
+  | bad_setup(SetupError)
+  | calibrating
+  | nothing_to_measure
+  | dithering
+  | bad_dither
+  | dither_refused(Refusal)
+  | nudge(id: u64, given: Answer)
+  | bad_command
+  | full
+
+const no_stars_line = "ERROR no-stars no guide stars have been chosen"
+
+pub fn Reply.line(self) -> Text {
+  match self {
+    :ready(setup) => "READY bytes={setup.camera.frame_bytes()} limit={setup.motors.limit}"
+    :bad_setup(error) => setup_error_line(error)
+    :calibrating => "CALIBRATING"
+    :nothing_to_measure => no_stars_line
+    :dithering => "DITHERING"
+    :bad_dither => "ERROR bad-dither expected X,Y with each from -20 to 20"
+    :dither_refused(reason) => refusal_line(reason)
+    :nudge(id, given) => answer_line(id, given)
+    :bad_command => "ERROR bad-command"
+    :full => "ERROR full"
+  }
+}
+
+table setup_error_line(error: SetupError) -> Str {
+  :form       => "ERROR bad-setup expected size=WxH saturation=N ra=X,Y dec=X,Y limit=N"
+  :size       => "ERROR bad-size each side must be from 16 to 2048"
+  :saturation => "ERROR bad-saturation it must be from 1 to 65535"
+  :motors     => "ERROR bad-motors a step must be 0.0001 to 100 pixels, and the axes 20 degrees apart"
+  :limit      => "ERROR bad-limit it must be from 1 to 1000000"
+}
+
+table refusal_line(reason: Refusal) -> Str {
+  :no_stars  => no_stars_line
+  :busy      => "ERROR busy the motors are being measured"
+  :near_edge => "ERROR no-room too few guide stars would be 8 pixels from the edge"
+  :cut_off   => "ERROR no-room too few guide stars would be sure to stay whole"
 }
 
 // A controller that splits this one line into words reads the frame's id and these steps. If they
@@ -102,7 +137,7 @@ pub spec fn is_nudge(line: [u8], id: u64, steps: Steps) -> Bool {
       or words[4] == "calibrating")
 }
 
-pub fn answer_line(id: u64, given: Answer) -> Text {
+fn answer_line(id: u64, given: Answer) -> Text {
   claim if given.steps == motors.still or given.note.allows_steps() {
     is_nudge(result, id, given.steps)
   }

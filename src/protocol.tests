@@ -8,7 +8,7 @@ fn refusal(from: Str, to: Str) -> SetupError? {
 test "a setup gives the camera and the limit" {
   some(:set_up(setup)) = parse_request(good) else panic("it was refused")
   expect setup.camera == Camera { width: 64, height: 48, saturation: 4095 }
-  expect ready_line(setup) == "READY bytes=6144 limit=20"
+  expect Reply.ready(setup).line() == "READY bytes=6144 limit=20"
 }
 
 test "each number of a setup has a range" {

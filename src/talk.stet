@@ -6,14 +6,13 @@ import tasks
 import server/listener { Connection }
 import server/slots
 import ./answer { Answer }
-import ./dither { Refusal }
+import ./dither { Home }
 import ./frame
 import ./guider { Guider }
-import ./protocol { Request }
+import ./protocol { Reply, Request }
 import ./vector
 
 const max_line_size = 256
-const bad_command = "ERROR bad-command"
 
 // While it measures a frame, a connection holds a few copies of it, and lists of its lit pixels.
 const connection_memory = 32 * frame.max_side * frame.max_side * frame.bytes_per_pixel
@@ -62,7 +61,7 @@ pub fn handle_connection(edit connection: Connection) {
     line = connection.read_line(max_line_size)
 
     // A bad line closes the connection, since there's no telling where the next request begins.
-    request = protocol.parse_request(line) else return send_line(edit connection, bad_command)
+    request = protocol.parse_request(line) else return send_line(edit connection, :bad_command)
     handle_request(edit connection, edit session, request)
   }
 }
@@ -119,35 +118,36 @@ fn handle_request(edit connection: Connection, edit session: Guider?, request: R
 
   claim if last read_frame returned given and given.note is :halted { is_halted(session) }
 
-  reply = match request {
+  reply = carry_out(edit connection, edit session, request)
+  send_line(edit connection, reply)
+}
+
+fn carry_out(edit connection: Connection, edit session: Guider?, request: Request) -> Reply {
+  match request {
     :set_up(setup) => {
       session = Guider(setup.camera, setup.motors)
-      protocol.ready_line(setup)
+      :ready(setup)
     }
     :bad_setup(error) => {
       // The controller meant to replace the old setup, which may now move the telescope wrongly.
       session = none
-      "{error.reply}"
+      :bad_setup(error)
     }
-    :calibrate => if edit session is some(current) and current.calibrate() {
-      "CALIBRATING"
-    } else {
-      "{Refusal.no_stars.reply}"
-    }
-    :dither(home) => {
-      refusal: Refusal? = if edit session is some(current) {
-        current.dither(home)
-      } else {
-        :no_stars
-      }
-
-      if refusal is some(reason) { "{reason.reply}" } else { "DITHERING" }
-    }
-    :bad_dither => "{Refusal.bad_dither.reply}"
-    :frame(id, size) => protocol.answer_line(id, read_frame(edit connection, edit session, size))
+    :calibrate => start_measuring(edit session)
+    :dither(home) => move_home(edit session, home)
+    :bad_dither => :bad_dither
+    :frame(id, size) => :nudge(id, read_frame(edit connection, edit session, size))
   }
+}
 
-  send_line(edit connection, reply)
+fn start_measuring(edit session: Guider?) -> Reply {
+  edit current = session else return :nothing_to_measure
+  if current.calibrate() { :calibrating } else { :nothing_to_measure }
+}
+
+fn move_home(edit session: Guider?, home: Home) -> Reply {
+  edit current = session else return :dither_refused(:no_stars)
+  if current.dither(home) is some(reason) { :dither_refused(reason) } else { :dithering }
 }
 
 spec fn is_halted(session: Guider?) -> Bool { session is some(current) and current.is_halted() }
@@ -228,19 +228,19 @@ fn discard(edit connection: Connection, size: u64) {
 }
 
 // A correction goes stale quickly, so it isn't held back while the next frame is measured.
-fn send_line(edit connection: Connection, line: Str) {
+fn send_line(edit connection: Connection, reply: Reply) {
   claim after Connection.send(_, _) returned _ { Connection.flush called }
   claim never uses network.io except [Connection.send, Connection.flush]
 
-  connection.send("{line}\n")
+  connection.send("{reply.line()}\n")
   connection.flush()
 }
 
 // The listener calls this whenever a connection ends, unless handle_connection returned normally.
 pub fn send_goodbye(socket: net.Conn, reason: listener.EndReason) {
   match reason {
-    :full => _ = Net.write(socket, "ERROR full\n")
-    :too_long => _ = Net.write(socket, "{bad_command}\n")
+    :full => _ = Net.write(socket, "{Reply.full.line()}\n")
+    :too_long => _ = Net.write(socket, "{Reply.bad_command.line()}\n")
     :draining | :idle | :stopped(_) | :closed | :aborted => {}
   }
 }
