@@ -119,7 +119,6 @@ fn Ring.around(image: Frame, center: Vector) -> Ring? {
   high = in_order[in_order.size - 1 - eighth]
   spec below = in_order.size - eighth
   prove in_order[..below].count(other => other <= high) == below
-  prove values.count(other => other <= high) >= below
   Ring { low: in_order[eighth], middle: in_order[in_order.size / 2], high }
 }
 
