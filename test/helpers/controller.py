@@ -56,7 +56,7 @@ class Controller:
         self.sent += 1
 
     def receive(self):
-        """Returns the next answer's steps and note. It's kept in `answer`, and the rest in `fields`."""
+        """Returns the next steps and note. The line is kept in `answer`, its end in `fields`."""
         self.answer = self.replies.readline().removesuffix("\n")
         words = self.answer.split()
         assert words[:2] == ["NUDGE", str(self.answered)], words
